@@ -1,0 +1,92 @@
+// An agent's kiosk, and the replay of its past days with a top-up.
+
+pub type Money = Decimal(2)
+
+// The upper limit is only there so that cash and a balance can be added without overflow.
+pub type Amount = Money where 0 <= it <= 10_000_000_000_000_000
+pub type BundleValue = Amount where it > 0, "must be more than 0"
+
+pub type Kind = withdrawal | deposit
+pub data Request { kind: Kind, amount: Amount }
+
+// What customers asked for in one day, served or not, in the order that they came.
+pub type Day = List<Request>
+
+pub data Agent {
+  name: Text,
+  cash: Amount,
+  balance: Amount,    // electronic money, which pays for bundles and for customers' deposits
+  minimum: Size = 0,  // bundles promised whatever the replay shows, as for a remote village
+  days: List<Day> = [],
+}
+
+// The most bundles that the agent's balance can pay for.
+pub fn Agent.affordable(self, bundle: BundleValue) -> Int {
+  claim result >= 0
+  claim result * bundle.units <= @balance.units < (result + 1) * bundle.units
+
+  @balance.units / bundle.units
+}
+
+// How many withdrawals the agent would refuse if they bought `bundles` and then had each past day
+// over again. Every day starts from the same till.
+//
+// More cash can mean more refusals, since it may let one large withdrawal empty the till.
+pub fn Agent.replay(self, bundle: BundleValue, bundles: Int) -> Int {
+  require 0 <= bundles <= @affordable(bundle)
+  claim result == @refusals(bundle, bundles)
+
+  top_up = bundle * bundles
+  @days.sum(day => replay_day(@cash + top_up, @balance - top_up, day))
+}
+
+// Returns the number of refused withdrawals. A request is served in full or not at all.
+fn replay_day(opening_cash: Money, opening_balance: Money, day: [Request]) -> Int {
+  require opening_cash >= 0 and opening_balance >= 0
+  spec funds = opening_cash.units + opening_balance.units
+  claim result == refused_in(opening_cash.units, funds, day)
+
+  var cash = opening_cash, balance = opening_balance, refused = 0
+  for at, request in day {
+    invariant cash >= 0 and balance >= 0 and cash.units + balance.units == funds
+    invariant cash.units == cash_after(opening_cash.units, funds, day[..at])
+    invariant refused == refused_in(opening_cash.units, funds, day[..at])
+
+    amount = request.amount
+    match request.kind {
+      :withdrawal if amount <= cash => (cash, balance) = (cash - amount, balance + amount)
+      :withdrawal => refused += 1
+      :deposit if amount <= balance => (cash, balance) = (cash + amount, balance - amount)
+      :deposit => {}
+    }
+  }
+
+  refused
+}
+
+// What `replay` returns, for claims. Amounts here are in hundredths.
+pub spec fn Agent.refusals(self, bundle: BundleValue, bundles: Int) -> Int {
+  claim result >= 0
+
+  opening = @cash.units + bundles * bundle.units
+  @days.sum(day => refused_in(opening, @cash.units + @balance.units, day))
+}
+
+// A withdrawal is refused if it's for more than the cash that the earlier customers left.
+spec fn refused_in(opening: Int, funds: Int, day: [Request]) -> Int {
+  claim 0 <= result <= day.size
+
+  last = day.last() else return 0
+  earlier = day[..day.size - 1]
+  is_refused = last.kind is :withdrawal and last.amount.units > cash_after(opening, funds, earlier)
+  refused_in(opening, funds, earlier) + if is_refused { 1 } else { 0 }
+}
+
+// Serving a customer only swaps cash for electronic money, so the cash stays between nothing and
+// all of the agent's funds. A request that would take it outside those changes nothing.
+spec fn cash_after(opening: Int, funds: Int, day: [Request]) -> Int {
+  last = day.last() else return opening
+  before = cash_after(opening, funds, day[..day.size - 1])
+  after = before + if last.kind is :deposit { last.amount.units } else { -last.amount.units }
+  if 0 <= after <= funds { after } else { before }
+}
