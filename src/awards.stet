@@ -1,0 +1,135 @@
+// Giving out the bundles that are left after the minimums.
+import ./lots { Lot, gain, helps, is_smallest_helpful, nothing_helps, smallest_helpful }
+import ./replay { Agent, BundleValue }
+
+// `agent` is a position in the list of agents.
+pub data Award { agent: Size, lot: Lot }
+
+// Adds to the bundles that each agent has `held` until the van is empty or nothing in it would
+// help anyone. Returns the awards in the order that they were made.
+pub fn award(
+  agents: [Agent],
+  bundle: BundleValue,
+  loaded: Size,
+  edit held: List<Int>,
+) -> List<Award> {
+  require held.size == agents.size and held.sum() <= loaded
+  require every i in 0..agents.size { 0 <= held[i] <= agents[i].affordable(bundle) }
+  claim held.size == agents.size and held.sum() <= loaded
+  claim held == held_after(old held, result)
+  claim are_all_best(result, agents, bundle, old held)
+  claim every i in 0..agents.size { is_worth_buying(agents[i], bundle, (old held)[i], held[i]) }
+  claim every i in 0..agents.size {
+    nothing_helps(agents[i], bundle, held[i], loaded - held.sum())
+  }
+
+  var left = loaded - held.sum(), awards = List<Award>()
+
+  // Replays are the slow part, so each agent's next lot is kept until they win it.
+  var offers = List.filled_by(agents.size, i => smallest_helpful(agents[i], bundle, held[i], left))
+  loop {
+    invariant held.size == agents.size and offers.size == agents.size
+    invariant left >= 0 and held.sum() + left == loaded
+    invariant held == held_after(old held, awards)
+    invariant are_all_best(awards, agents, bundle, old held)
+    invariant every i in 0..agents.size {
+      is_worth_buying(agents[i], bundle, (old held)[i], held[i])
+    }
+
+    invariant every i in 0..agents.size {
+      is_smallest_helpful(offers[i], agents[i], bundle, held[i], left)
+    }
+
+    best = best_offer(offers, left) else break
+    prove is_best(best, agents, bundle, held)
+    winner = best.agent
+    held[winner] += best.lot.bundles
+    left -= best.lot.bundles
+    offers[winner] = smallest_helpful(agents[winner], bundle, held[winner], left)
+    awards.push(best)
+  }
+
+  awards
+}
+
+// Of the lots that the van can still supply, picks the smallest, then the one with the greatest
+// gain, and then the first.
+fn best_offer(offers: [Lot?], left: Int) -> Award? {
+  claim leads(result, offers, offers.size, left)
+
+  var best: Award? = none
+  for agent, offer in offers {
+    invariant leads(best, offers, agent, left)
+
+    lot = offer else continue
+    if lot.bundles > left { continue }
+    if best is some(leader) and not beats(lot, leader.lot) { continue }
+    best = Award { agent, lot }
+  }
+
+  best
+}
+
+fn beats(lot: Lot, other: Lot) -> Bool {
+  lot.bundles < other.bundles or (lot.bundles == other.bundles and lot.gain > other.gain)
+}
+
+// `best` is the best of the first `count` offers that fit, or none if none of them do.
+spec fn leads(best: Award?, offers: [Lot?], count: Int, left: Int) -> Bool {
+  leader = best else return every i in 0..count {
+    if offers[i] is some(lot) { lot.bundles > left }
+  }
+
+  leader.agent < count
+    and offers[leader.agent] == leader.lot
+    and leader.lot.bundles <= left
+    and every i in 0..count {
+      if offers[i] is some(lot) {
+        beats(leader.lot, lot) or (lot == leader.lot and i >= leader.agent)
+      }
+    }
+}
+
+// The agent can pay for `after` bundles, and any beyond `before` leave them refusing less.
+pub spec fn is_worth_buying(agent: Agent, bundle: BundleValue, before: Int, after: Int) -> Bool {
+  before <= after <= agent.affordable(bundle)
+    and (after == before or agent.refusals(bundle, after) < agent.refusals(bundle, before))
+}
+
+// The award helps its agent by as much as it says. Fewer bundles would help nobody, the same
+// number would help nobody more, and nobody listed earlier ties with it.
+pub spec fn is_best(award: Award, agents: [Agent], bundle: BundleValue, held: [Int]) -> Bool {
+  Award { agent: winner, lot } = award
+  held.size == agents.size
+    and winner < agents.size
+    and lot.bundles >= 1
+    and helps(agents[winner], bundle, held[winner], lot.bundles)
+    and lot.gain == gain(agents[winner], bundle, held[winner], lot.bundles)
+    and every rival in 0..agents.size {
+      nothing_helps(agents[rival], bundle, held[rival], lot.bundles - 1)
+        and if helps(agents[rival], bundle, held[rival], lot.bundles) {
+          rival_gain = gain(agents[rival], bundle, held[rival], lot.bundles)
+          rival_gain < lot.gain or (rival_gain == lot.gain and rival >= winner)
+        }
+    }
+}
+
+// Each award was the best one at the time, given the awards before it.
+pub spec fn are_all_best(
+  awards: [Award],
+  agents: [Agent],
+  bundle: BundleValue,
+  start: [Int],
+) -> Bool {
+  last = awards.last() else return true
+  earlier = awards[..awards.size - 1]
+  are_all_best(earlier, agents, bundle, start)
+    and is_best(last, agents, bundle, held_after(start, earlier))
+}
+
+pub spec fn held_after(start: [Int], awards: [Award]) -> [Int] {
+  last = awards.last() else return start
+  before = held_after(start, awards[..awards.size - 1])
+  had = before.get(last.agent) else return before
+  before.with_item_at(last.agent, had + last.lot.bundles)
+}
