@@ -36,7 +36,7 @@ pub fn deal(due: [Int], loaded: Size) -> List<Int> {
 
 // An agent who is short is at most one bundle behind those listed earlier, and isn't behind anyone
 // listed later.
-spec fn is_even(dealt: [Int], due: [Int]) -> Bool {
+pub spec fn is_even(dealt: [Int], due: [Int]) -> Bool {
   every short in 0..due.size {
     dealt[short] == due[short] or every other in 0..due.size {
       dealt[other] <= dealt[short] + if other < short { 1 } else { 0 }

@@ -1,0 +1,105 @@
+// The library's entry point: `plan` turns agents and a van load into a delivery list.
+import ./awards { Award, are_all_best, award, held_after }
+import ./lots { nothing_helps }
+import ./minimums { deal, is_even }
+import ./replay { Agent, BundleValue, Money }
+
+pub data Van { bundles: Size, bundle_value: BundleValue }
+
+pub data Delivery {
+  agent: Text,
+  bundles: Int,
+  cash: Money,       // the bundles' value, which the agent pays from their balance
+  for_minimum: Int,  // how many of the bundles go toward the minimum
+  shortfall: Shortfall,
+  refused_before: Int,  // withdrawals refused in the replay, without this delivery
+  refused_after: Int,   // and with it
+}
+
+// The bundles of a minimum that aren't delivered, by cause.
+pub data Shortfall { cannot_pay: Int = 0, van_empty: Int = 0 }
+
+pub data Plan {
+  deliveries: List<Delivery>,  // one for each agent, in the same order, even if it has no bundles
+  kept_back: Int,
+  awards: List<Award>,  // how the bundles beyond the minimums were given, in order
+}
+
+// Meets the minimums as far as the balances and the van allow, and then gives each bundle to the
+// agent for whom it would have prevented the most refused withdrawals.
+pub fn plan(agents: [Agent], van: Van) -> Plan {
+  claim result.deliveries.size == agents.size
+
+  // Every bundle is accounted for.
+  claim result.deliveries.sum(delivery => delivery.bundles) + result.kept_back == van.bundles
+  claim result.kept_back >= 0
+
+  claim every i, delivery in result.deliveries { describes(delivery, agents[i], van.bundle_value) }
+
+  // Nobody gets more than they can pay for.
+  claim every i, delivery in result.deliveries { 0 <= delivery.cash <= agents[i].balance }
+
+  // Minimums come first, and a van that can't cover them is shared evenly.
+  claim if result.deliveries.any(delivery => delivery.shortfall.van_empty > 0) {
+    result.kept_back == 0
+      and every delivery in result.deliveries { delivery.bundles == delivery.for_minimum }
+  }
+
+  claim is_even(result.minimums(), agents.map(agent => due(agent, van.bundle_value)))
+
+  // Every other bundle is part of an award, and each award was the best one at the time.
+  claim result.deliveries.map(delivery => delivery.bundles)
+    == held_after(result.minimums(), result.awards)
+  claim are_all_best(result.awards, agents, van.bundle_value, result.minimums())
+
+  // Beyond a minimum, nobody is sold cash that does them no good.
+  claim every i, delivery in result.deliveries {
+    delivery.bundles == delivery.for_minimum
+      or delivery.refused_after < agents[i].refusals(van.bundle_value, delivery.for_minimum)
+  }
+
+  // No cash is driven home that could have helped.
+  claim every i, delivery in result.deliveries {
+    nothing_helps(agents[i], van.bundle_value, delivery.bundles, result.kept_back)
+  }
+
+  bundle = van.bundle_value
+  dealt = deal(agents.map(agent => due(agent, bundle)), van.bundles)
+  var held = copy dealt
+  awards = award(agents, bundle, van.bundles, edit held)
+  deliveries = List.filled_by(agents.size, i => delivery_for(agents[i], bundle, held[i], dealt[i]))
+  Plan { deliveries, kept_back: van.bundles - held.sum(), awards }
+}
+
+// As much of the agent's minimum as they can pay for.
+fn due(agent: Agent, bundle: BundleValue) -> Int { min(agent.minimum, agent.affordable(bundle)) }
+
+fn delivery_for(agent: Agent, bundle: BundleValue, bundles: Int, for_minimum: Int) -> Delivery {
+  Delivery {
+    agent: agent.name,
+    bundles,
+    cash: bundle * bundles,
+    for_minimum,
+    shortfall: Shortfall {
+      cannot_pay: agent.minimum - due(agent, bundle),
+      van_empty: due(agent, bundle) - for_minimum,
+    },
+    refused_before: agent.replay(bundle, 0),
+    refused_after: agent.replay(bundle, bundles),
+  }
+}
+
+// The delivery's name and figures are the right ones for this agent and its number of bundles.
+spec fn describes(delivery: Delivery, agent: Agent, bundle: BundleValue) -> Bool {
+  Shortfall { cannot_pay, van_empty } = delivery.shortfall
+  delivery.agent == agent.name
+    and delivery.cash.units == delivery.bundles * bundle.units
+    and 0 <= delivery.for_minimum <= delivery.bundles
+    and cannot_pay == max(agent.minimum - agent.affordable(bundle), 0)
+    and van_empty >= 0
+    and delivery.for_minimum + cannot_pay + van_empty == agent.minimum
+    and delivery.refused_before == agent.refusals(bundle, 0)
+    and delivery.refused_after == agent.refusals(bundle, delivery.bundles)
+}
+
+spec fn Plan.minimums(self) -> [Int] { @deliveries.map(delivery => delivery.for_minimum) }

@@ -1,0 +1,50 @@
+import ./helpers { kiosk }
+
+// Plans with bundles of 100, and returns each agent's bundles and the number kept back.
+fn shares(agents: [Agent], bundles: Size) -> (List<Int>, Int) {
+  made = plan(agents, Van { bundles, bundle_value: 100 })
+  (made.deliveries.map(delivery => delivery.bundles), made.kept_back)
+}
+
+test "a quiet village's minimum comes before a busy town's gain" {
+  agents = [kiosk(0, 900, [-50, -50, -50, -50]), kiosk(0, 900, [], minimum: 2)]
+  expect shares(agents, 1) == ([0, 1], 0)
+  expect shares(agents, 3) == ([1, 2], 0)
+  expect shares(agents, 9) == ([2, 2], 5)
+}
+
+test "a gain is counted on top of the minimum, and so is its cost" {
+  village = kiosk(0, 200, [-25, -25, -25, -25, -100, -100], minimum: 1)
+  town = kiosk(0, 900, [-50, -50])
+  expect shares([village, town], 2) == ([1, 1], 0)
+  expect shares([village, town], 9) == ([2, 1], 6)
+}
+
+test "a delivery says how much of a minimum is missing, and why" {
+  made = plan([kiosk(0, 350, [-60, -60, -160], minimum: 7)], Van { bundles: 2, bundle_value: 100 })
+  expect made.deliveries == [
+    Delivery {
+      agent: "kiosk",
+      bundles: 2,
+      cash: 200,
+      for_minimum: 2,
+      shortfall: Shortfall { cannot_pay: 4, van_empty: 1 },
+      refused_before: 3,
+      refused_after: 1,
+    },
+  ]
+}
+
+test "a minimum that can't be paid for goes to others" {
+  expect shares([kiosk(0, 0, [], minimum: 3), kiosk(0, 900, [-100])], 1) == ([0, 1], 0)
+}
+
+test "a minimum is delivered even if its replay is worse" {
+  made = plan([kiosk(50, 100, [-150, -10, -10], minimum: 1)], Van { bundles: 1, bundle_value: 100 })
+  expect made.deliveries[0] is Delivery { bundles: 1, refused_before: 1, refused_after: 2, .. }
+}
+
+test "an empty van, or no agents" {
+  expect shares([kiosk(0, 900, [-50], minimum: 1)], 0) == ([0], 0)
+  expect shares([], 4) == ([], 4)
+}
