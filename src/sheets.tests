@@ -1,0 +1,65 @@
+import ./helpers { day }
+
+const agents_header = "agent,cash,balance,minimum\n"
+const requests_header = "agent,date,time,kind,amount\n"
+
+fn histories(sheet: Str) -> List<List<Day>> {
+  with_history(read_agents(agents_header + "Ada,0,0,\nBo,0,0,\n"), sheet).map(agent => agent.days)
+}
+
+fn agents_error(rows: Str) -> Text {
+  _ = read_agents(agents_header + rows) catch e { return "{e}" }
+  "accepted"
+}
+
+fn requests_error(rows: Str) -> Text {
+  _ = histories(requests_header + rows) catch e { return "{e}" }
+  "accepted"
+}
+
+test "agents are read as a spreadsheet saves them" {
+  sheet = "Phone, Agent,Balance,Cash,Minimum\r\n1,\"Ada, Ltd\",20.50,7,2\r\n,,,,\r\n2, Bo ,0,0,\r\n"
+  expect read_agents(sheet) == [
+    Agent { name: "Ada, Ltd", cash: 7, balance: 20.5, minimum: 2 },
+    Agent { name: "Bo", cash: 0, balance: 0 },
+  ]
+}
+
+test "requests are grouped by agent and date, in order of time and then of line" {
+  rows = """
+    Ada,2027-01-05,08:00,withdrawal,4
+    Ada,2027-01-04,17:00,withdrawal,3
+    Bo,2027-01-04,12:00,deposit,9
+    ADA,2027-01-04,09:30:15,deposit,2
+    Ada,2027-01-04,09:30:15,withdrawal,1
+    """
+  expect histories(requests_header + rows) == [[day([2, -1, -3]), day([-4])], [day([9])]]
+}
+
+test "without a time column, a day's requests keep the sheet's order" {
+  sheet = "agent,date,kind,amount\nBo,2027-01-04,deposit,2\nBo,2027-01-04,withdrawal,1\n"
+  expect histories(sheet) == [[], [day([2, -1])]]
+}
+
+test "a missing column is refused, even if there are no rows" {
+  expect read_agents("agent,cash,balance,minimun") fails csv.RecordError { column: "minimum", .. }
+  expect histories("") fails csv.RecordError { column: "agent", .. }
+}
+
+test agents_error {
+  "Ada,0,0,\nada,0,0,"       => "agent: ada is listed twice, on line 3"
+  " ,0,0,"                   => "agent: can't be blank, on line 2"
+  "Ada,-1,0,"                => "cash: must be 0 to 10000000000000000, on line 2"
+  "Ada,0,0.001,"             => "balance: must be a number with at most 2 decimal places, on line 2"
+  "Ada,0,10000000000000001," => "balance: must be 0 to 10000000000000000, on line 2"
+  "Ada,0,0,-1"               => "minimum: must be at least 0, and not too large, on line 2"
+  "Ada,0"                    => "a row has a different number of cells than the header, on line 2"
+}
+
+test requests_error {
+  "Cy,2027-01-04,09:00,deposit,1"  => "agent: Cy isn't in the list of agents, on line 2"
+  "Bo,2027-02-30,09:00,deposit,1"  => "date: must be a date, such as 2026-01-02, on line 2"
+  "Bo,2027-01-04,,deposit,1"       => "time: must be a time of day, such as 09:30, on line 2"
+  "Bo,2027-01-04,09:00,deposit,-1" => "amount: must be 0 to 10000000000000000, on line 2"
+  "Bo,2027-01-04,09:00,loan,1"     => "kind: must be one of the allowed values (withdrawal, deposit), on line 2"
+}
