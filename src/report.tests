@@ -1,0 +1,37 @@
+import ./helpers { kiosk }
+import ./planner { Van }
+import ./replay { Agent }
+
+fn planned(agents: [Agent], bundles: Size) -> Plan {
+  planner.plan(agents, Van { bundles, bundle_value: 1000 })
+}
+
+test "the list shows every agent, and why a minimum fell short" {
+  made = planned([kiosk(0, 3000, [-900], minimum: 7), kiosk(0, 3000, [-1, -1])], 2)
+  expect delivery_list(made) == """
+    Agent  Bundles      Cash  Refused before  After  Minimum
+    kiosk        2  2,000.00               1      0  7, 4 short (can't pay), 1 short (van empty)
+    kiosk        0      0.00               2      2
+
+    Bundles: 2 delivered, 0 kept back.
+    Withdrawals refused in the replay: 3 before, 2 after.
+
+    """
+  expect explanation(made) == "Nothing was awarded beyond the minimums.\n"
+}
+
+test "the explanation lists the awards in order" {
+  ada = Agent { ..kiosk(0, 9000, [-2500]), name: "Ada" }
+  bo = Agent { ..kiosk(0, 9000, [-1, -1]), name: "Bo" }
+  expect explanation(planned([ada, bo], 9)) == """
+    Award  Agent  Bundles  Refusals prevented
+        1  Bo           1                   2
+        2  Ada          3                   1
+
+    """
+}
+
+test "a name can't add a line to the list" {
+  made = planned([Agent { name: "Ada\nBo  9", cash: 0, balance: 0 }], 1)
+  expect not delivery_list(made).contains("\nBo")
+}
