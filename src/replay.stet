@@ -4,7 +4,7 @@ pub type Money = Decimal(2)
 
 // The upper limit is only there so that cash and a balance can be added without overflow.
 pub type Amount = Money where 0 <= it <= 10_000_000_000_000_000
-pub type BundleValue = Amount where it > 0, "must be more than 0"
+pub type BundleValue = Amount where it >= 0.01
 
 pub type Kind = withdrawal | deposit
 pub data Request { kind: Kind, amount: Amount }
