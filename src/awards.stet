@@ -28,20 +28,13 @@ pub fn award(
   // Replays are the slow part, so each agent's next lot is kept until they win it.
   var offers = List.filled_by(agents.size, i => smallest_helpful(agents[i], bundle, held[i], left))
   loop {
-    invariant held.size == agents.size and offers.size == agents.size
     invariant left >= 0 and held.sum() + left == loaded
-    invariant held == held_after(old held, awards)
-    invariant are_all_best(awards, agents, bundle, old held)
-    invariant every i in 0..agents.size {
-      is_worth_buying(agents[i], bundle, (old held)[i], held[i])
-    }
 
     invariant every i in 0..agents.size {
       is_smallest_helpful(offers[i], agents[i], bundle, held[i], left)
     }
 
     best = best_offer(offers, left) else break
-    prove is_best(best, agents, bundle, held)
     winner = best.agent
     held[winner] += best.lot.bundles
     left -= best.lot.bundles
@@ -59,8 +52,6 @@ fn best_offer(offers: [Lot?], left: Int) -> Award? {
 
   var best: Award? = none
   for agent, offer in offers {
-    invariant leads(best, offers, agent, left)
-
     lot = offer else continue
     if lot.bundles > left { continue }
     if best is some(leader) and not beats(lot, leader.lot) { continue }

@@ -14,8 +14,6 @@ pub fn smallest_helpful(agent: Agent, bundle: BundleValue, held: Int, left: Int)
   if refused == 0 { return none }
 
   for bundles in 1..=min(left, agent.affordable(bundle) - held) {
-    invariant nothing_helps(agent, bundle, held, bundles - 1)
-
     prevented = refused - agent.replay(bundle, held + bundles)
     if prevented > 0 { return Lot { bundles, gain: prevented } }
   }

@@ -19,6 +19,8 @@ pub fn deal(due: [Int], loaded: Size) -> List<Int> {
 
     for agent in 0..due.size {
       invariant dealt.size == due.size and left >= 0 and dealt.sum() + left == loaded
+
+      // Only those listed earlier have had this round's bundle, so stopping here is still even.
       invariant every i in 0..due.size {
         dealt[i] == min(due[i], if i < agent { round + 1 } else { round })
       }

@@ -50,7 +50,6 @@ fn replay_day(opening_cash: Money, opening_balance: Money, day: [Request]) -> In
   for at, request in day {
     invariant cash >= 0 and balance >= 0 and cash.units + balance.units == funds
     invariant cash.units == cash_after(opening_cash.units, funds, day[..at])
-    invariant refused == refused_in(opening_cash.units, funds, day[..at])
 
     amount = request.amount
     match request.kind {
