@@ -65,7 +65,8 @@ fn main() {
 
 ## What's proved
 
-For every plan that the library returns:
+`planner.plan` returns a plan for any agents and any van, given enough time and memory. The one panic
+that the proof allows needs 2^63 refusals by one agent. In every plan:
 - The bundles delivered and kept back add up to the bundles loaded.
 - No agent gets more cash than their balance can pay for.
 - Every minimum is met as far as its agent can pay. If the van is too small for that, all of it goes
@@ -78,5 +79,5 @@ For every plan that the library returns:
   exactly those that the cash or the balance covers.
 
 Reading the CSV files, sorting their requests into days, printing the list and the command line are
-only tested. Whole plans are also tested against a slow, separate model. It isn't proved that a call
-always returns, and the ranges of amounts are checked at run time, where they come in.
+only tested. Whole plans are also tested against a slow, separate model. The ranges of amounts are
+checked at run time, where they come in.

@@ -29,6 +29,7 @@ pub fn award(
   var offers = List.filled_by(agents.size, i => smallest_helpful(agents[i], bundle, held[i], left))
   loop {
     invariant left >= 0 and held.sum() + left == loaded
+    invariant every i in 0..agents.size { 0 <= held[i] <= agents[i].affordable(bundle) }
 
     invariant every i in 0..agents.size {
       is_smallest_helpful(offers[i], agents[i], bundle, held[i], left)

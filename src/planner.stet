@@ -28,6 +28,10 @@ pub data Plan {
 // Meets the minimums as far as the balances and the van allow, and then gives each bundle to the
 // agent for whom it would have prevented the most refused withdrawals.
 pub fn plan(agents: [Agent], van: Van) -> Plan {
+  // There's always a plan, whatever the agents and the van.
+  claim terminates
+  claim never panics except [replay.too_many_refusals]
+
   claim result.deliveries.size == agents.size
 
   // Every bundle is accounted for.
@@ -75,6 +79,8 @@ pub fn plan(agents: [Agent], van: Van) -> Plan {
 fn due(agent: Agent, bundle: BundleValue) -> Int { min(agent.minimum, agent.affordable(bundle)) }
 
 fn delivery_for(agent: Agent, bundle: BundleValue, bundles: Int, for_minimum: Int) -> Delivery {
+  require 0 <= for_minimum <= bundles <= agent.affordable(bundle)
+
   Delivery {
     agent: agent.name,
     bundles,

@@ -37,8 +37,18 @@ pub fn Agent.replay(self, bundle: BundleValue, bundles: Int) -> Int {
   claim result == @refusals(bundle, bundles)
 
   top_up = bundle * bundles
-  @days.sum(day => replay_day(@cash + top_up, @balance - top_up, day))
+  var refused = 0
+  for day in @days {
+    that_day = replay_day(@cash + top_up, @balance - top_up, day)
+    refused = refused.checked_add(that_day) else too_many_refusals()
+  }
+
+  refused
 }
+
+// No memory could hold that many requests, but the prover doesn't know that. This has a name so
+// that a claim can allow this one panic and no other.
+pub fn too_many_refusals() -> never { panic("an agent has 2^63 or more refused withdrawals") }
 
 // Returns the number of refused withdrawals. A request is served in full or not at all.
 fn replay_day(opening_cash: Money, opening_balance: Money, day: [Request]) -> Int {
