@@ -49,6 +49,15 @@ pub fn plan(agents: [Agent], van: Van) -> Plan {
       and every delivery in result.deliveries { delivery.bundles == delivery.for_minimum }
   }
 
+  // A village never goes without a promised bundle that it could pay for while another agent gets
+  // more than they were promised.
+  claim every i, delivery in result.deliveries {
+    can_pay_for_more = delivery.cash.units + van.bundle_value.units <= agents[i].balance.units
+    if delivery.bundles < agents[i].minimum and can_pay_for_more {
+      every j, other in result.deliveries { other.bundles <= agents[j].minimum }
+    }
+  }
+
   claim is_even(result.minimums(), agents.map(agent => due(agent, van.bundle_value)))
 
   // Every other bundle is part of an award, and each award was the best one at the time.
@@ -76,7 +85,12 @@ pub fn plan(agents: [Agent], van: Van) -> Plan {
 }
 
 // As much of the agent's minimum as they can pay for.
-fn due(agent: Agent, bundle: BundleValue) -> Int { min(agent.minimum, agent.affordable(bundle)) }
+fn due(agent: Agent, bundle: BundleValue) -> Int {
+  claim 0 <= result <= agent.minimum and result * bundle.units <= agent.balance.units
+  claim result == agent.minimum or (result + 1) * bundle.units > agent.balance.units
+
+  min(agent.minimum, agent.affordable(bundle))
+}
 
 fn delivery_for(agent: Agent, bundle: BundleValue, bundles: Int, for_minimum: Int) -> Delivery {
   require 0 <= for_minimum <= bundles <= agent.affordable(bundle)

@@ -94,6 +94,9 @@ spec fn refused_in(opening: Int, funds: Int, day: [Request]) -> Int {
 // Serving a customer only swaps cash for electronic money, so the cash stays between nothing and
 // all of the agent's funds. A request that would take it outside those changes nothing.
 spec fn cash_after(opening: Int, funds: Int, day: [Request]) -> Int {
+  // A kiosk never hands out cash, or electronic money, that it doesn't have.
+  claim if 0 <= opening <= funds { 0 <= result <= funds }
+
   last = day.last() else return opening
   before = cash_after(opening, funds, day[..day.size - 1])
   after = before + if last.kind is :deposit { last.amount.units } else { -last.amount.units }
