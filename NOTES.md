@@ -31,3 +31,4 @@
 - A van that can't cover the minimums deals one bundle at a time to each agent who is still short.
 - A tie goes to the agent who is listed first, both for a minimum and for a gain.
 - A minimum is delivered even if the replay shows no gain from it, or a loss.
+- Times are cut to the millisecond, so requests within the same one keep the rows' order.

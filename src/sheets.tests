@@ -1,4 +1,7 @@
+import random
+import ./drawn_sheets { agents_sheet, names, requests_sheet }
 import ./helpers { day }
+import ./replay { Money }
 
 const agents_header = "agent,cash,balance,minimum\n"
 const requests_header = "agent,date,time,kind,amount\n"
@@ -39,6 +42,40 @@ test "requests are grouped by agent and date, in order of time and then of line"
 test "without a time column, a day's requests keep the sheet's order" {
   sheet = "agent,date,kind,amount\nBo,2027-01-04,deposit,2\nBo,2027-01-04,withdrawal,1\n"
   expect histories(sheet) == [[], [day([2, -1])]]
+}
+
+test "times are compared to the millisecond" {
+  rows = """
+    Bo,2027-01-04,09:00:00.001,deposit,3
+    Bo,2027-01-04,09:00:00.0009,deposit,1
+    Bo,2027-01-04,09:00,deposit,2
+    """
+  expect histories(requests_header + rows) == [[], [day([1, 2, 3])]]
+}
+
+// With many amounts, any two rows that change places will show. With few, whole rows repeat, and
+// each still has to count. Some days are long, since a sort may be stable only on short lists.
+fn random_day(edit rng: random.Rng) -> Day {
+  amounts = if rng.chance(0.25) { 2 } else { 1_000_000 }
+  size = rng.between(1, if rng.chance(0.1) { 120 } else { 6 })
+  List.filled_by(size, _ => Request {
+    kind: if rng.chance(0.5) { :withdrawal } else { :deposit },
+    amount: Money.units(rng.below(amounts)),
+  })
+}
+
+test "every row lands once, in its agent's day and in its place" (seed: u64) {
+  var rng = random.new(seed)
+  agents = rng.sample(names, rng.between(0, names.size)).map(name => Agent {
+    name,
+    cash: Money.units(rng.below(1_000_000)),
+    balance: Money.units(rng.below(1_000_000)),
+    minimum: rng.below(3),
+    days: List.filled_by(rng.below(7), _ => random_day(edit rng)),
+  })
+
+  listed = read_agents(agents_sheet(edit rng, agents))
+  expect with_history(listed, requests_sheet(edit rng, agents)) == agents
 }
 
 test "a missing column is refused, even if there are no rows" {

@@ -1,0 +1,116 @@
+// Writes agents out as CSV, in any of the ways that should read back as those agents. It starts
+// from the answer and scrambles it, so it has no sorting or grouping that could share a mistake.
+import random { Rng }
+import ./replay { Agent, Request }
+
+// Names that need quotes, that begin alike, or that differ only by an accent.
+pub const names: List<Text> = ["Ada", "Ada, Ltd", "Bo", "Bo \"2\"", "Réné", "Rene", "Hill Village"]
+
+// Both lists are in order. Neighbors differ in just one part, or have parts that disagree on order.
+const dates: List<Text> = [
+  "2025-12-31", "2026-01-31", "2026-12-30", "2026-12-31", "2027-01-01", "2027-01-02", "2027-02-02",
+  "9999-12-31",
+]
+
+const times: List<Text> = [
+  "00:00", "00:00:00.001", "00:59", "09:05", "09:05:09", "09:05:10", "09:30", "12:00", "21:05",
+  "23:59:59.999",
+]
+
+pub fn agents_sheet(edit rng: Rng, agents: [Agent]) -> Text {
+  rows: List<List<Text>> = agents.map(agent => {
+    minimum = if agent.minimum == 0 and rng.chance(0.5) { "" } else { "{agent.minimum}" }
+    row: List<Text> = [agent.name, "{agent.cash}", "{agent.balance}", minimum]
+    row
+  })
+
+  sheet_of(edit rng, ["agent", "cash", "balance", "minimum"], rows)
+}
+
+// The only order that's kept is that of rows with the same agent, date and time. An empty day has
+// no rows, so it won't be read back.
+pub fn requests_sheet(edit rng: Rng, agents: [Agent]) -> Text {
+  has_times = rng.chance(0.75)
+  var ties = List<List<List<Text>>>()
+  for agent in agents {
+    their_dates = some_in_order(edit rng, dates, agent.days.size)
+    for index, day in agent.days {
+      tie_count = if has_times { rng.between(1, times.size) } else { 1 }
+      var start = 0
+      for tie, time in some_in_order(edit rng, times, tie_count) {
+        share = rng.between(0, (day.size - start + 1) / 2)
+        end = if tie == tie_count - 1 { day.size } else { start + share }
+        ties.push(day[start..end].map(request => {
+          request_row(respelled(edit rng, agent.name), their_dates[index], request, time)
+        }))
+
+        start = end
+      }
+    }
+  }
+
+  headings: List<Text> = ["agent", "date", "kind", "amount", "time"]
+  sheet_of(edit rng, headings[..if has_times { 5 } else { 4 }], interleaved(edit rng, ties))
+}
+
+fn request_row(name: Str, date: Str, request: Request, time: Str) -> List<Text> {
+  [name, date, request.kind.name, "{request.amount}", time]
+}
+
+fn respelled(edit rng: Rng, name: Str) -> Text {
+  match rng.below(5) {
+    0 => name.upper_ascii().replace("é", "É")
+    1 => name.lower_ascii()
+    2 => name.replace("é", "e\u{301}")
+    else => name
+  }
+}
+
+fn some_in_order(edit rng: Rng, choices: [Text], count: Int) -> List<Text> {
+  var kept = copy choices
+  while kept.size > count { _ = kept.remove(rng.below(kept.size)) }
+  kept
+}
+
+// Merges the queues at random, keeping the order within each.
+fn interleaved(edit rng: Rng, queues: [List<List<Text>>]) -> List<List<Text>> {
+  var turns = List<Int>()
+  for index, queue in queues { turns.grow_by(queue.size, index) }
+  rng.shuffle(edit turns)
+
+  var taken = List.filled(queues.size, 0), rows = List<List<Text>>()
+  for turn in turns {
+    rows.push(queues[turn][taken[turn]])
+    taken[turn] += 1
+  }
+
+  rows
+}
+
+// Writes the columns that have headings in any order, with one more that should be ignored.
+fn sheet_of(edit rng: Rng, headings: [Text], rows: [List<Text>]) -> Text {
+  var columns = List.filled_by(headings.size + 1, column => column)
+  rng.shuffle(edit columns)
+  line_end = if rng.chance(0.5) { "\n" } else { "\r\n" }
+
+  var sheet: Text = if rng.chance(0.2) { "\u{feff}" } else { "" }
+  header = headings.map(heading => respelled(edit rng, heading))
+  for row in [header] + rows {
+    cells = columns.map(column => {
+      cell(edit rng, if column < headings.size { row[column] } else { "note" })
+    })
+
+    sheet.add(cells.join(",") + line_end)
+    if rng.chance(0.05) {
+      sheet.add(",".repeat(headings.size * rng.below(2)) + line_end)
+    }
+  }
+
+  sheet
+}
+
+fn cell(edit rng: Rng, text: Str) -> Text {
+  padded = if rng.chance(0.1) { " {text} " } else { "{text}" }
+  needs_quotes = text.has(',') or text.has('"')
+  if needs_quotes or rng.chance(0.1) { "\"" + padded.replace("\"", "\"\"") + "\"" } else { padded }
+}
