@@ -78,6 +78,9 @@ that the proof allows needs 2^63 refusals by one agent. In every plan:
 - The counts of refusals are those of a replay that takes each day's requests in order, and serves
   exactly those that the cash or the balance covers.
 
-Reading the CSV files, sorting their requests into days, printing the list and the command line are
+An agent's requests, once read, are sorted into one day for each date. Each lands exactly once, in
+order of time, and at equal times in the order that they were read.
+
+Reading the CSV files, matching each row to its agent, printing the list and the command line are
 only tested. Whole plans are also tested against a slow, separate model. The ranges of amounts are
 checked at run time, where they come in.

@@ -64,10 +64,67 @@ pub fn with_history(agents: [Agent], sheet: Str) -> List<Agent> {
   })
 }
 
-// The sort is stable, so requests with the same time, or with no times, keep the sheet's order.
 fn days_of(visits: [Visit]) -> List<Day> {
+  by_day(visits).map(day => day.map(visit => visit.request))
+}
+
+// Sorts one agent's visits into days.
+fn by_day(visits: [Visit]) -> List<List<Visit>> {
+  spec all = result.flat_map(day => day)
+
+  // Each visit lands once. Those with the same time, or with no times, keep the sheet's order.
+  claim is_permutation(all, visits)
+  claim keeps_ties(all, visits, (a, b) => comes_before(a, b))
+
+  // A day holds one date, in order of time, and no date is split between two days.
+  claim every day in result {
+    day.size > 0 and every visit in day { visit.date == day[0].date }
+  }
+
+  claim every day in result {
+    every i in 1..day.size { day[i - 1].time <= day[i].time }
+  }
+
+  claim every i in 1..result.size { result[i - 1][0].date < result[i][0].date }
+
   in_order = visits.sorted_by(visit => (visit.date, visit.time))
-  in_order.chunks_by(visit => visit.date).map(day => day.map(visit => visit.request))
+  prove keeps_ties(in_order, visits, (a, b) => comes_before(a, b))
+  proof days_are_in_order(in_order)
+  days = in_order.chunks_by(visit => visit.date).map(day => copy day)
+  prove identical(days, in_order.chunks_by(visit => visit.date))
+  prove identical(days.flat_map(day => day), in_order)
+  days
+}
+
+spec fn comes_before(a: Visit, b: Visit) -> Bool {
+  a.date < b.date or (a.date == b.date and a.time < b.time)
+}
+
+// Cutting sorted visits where the date changes leaves them in order, within days and between them.
+proof fn days_are_in_order(visits: [Visit]) {
+  require visits.sorted((a, b) => comes_before(a, b))
+  decreases visits.size
+
+  spec days = visits.chunks_by(visit => visit.date)
+  claim every day in days {
+    every i in 1..day.size { day[i - 1].time <= day[i].time }
+  }
+
+  claim every i in 1..days.size { days[i - 1][0].date < days[i][0].date }
+  claim every day in days {
+    every visit in day { visit.date == day[0].date }
+  }
+
+  claim if visits.size > 0 { days[0][0] == visits[0] }
+
+  if visits.size > 0 {
+    end = days[0].size
+    prove identical(days[0], visits[..end])
+    prove identical(days[1..], visits[end..].chunks_by(visit => visit.date))
+    prove every i in 0..end { visits[i].date == visits[0].date }
+    prove if end < visits.size { visits[0].date < visits[end].date }
+    days_are_in_order(visits[end..])
+  }
 }
 
 // Passes each row, and the number of its line, to `handle`.
