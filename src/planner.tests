@@ -1,5 +1,6 @@
 import random
-import ./helpers { day, kiosk }
+import ./helpers { kiosk }
+import ./model { ModelAgent, model_bundle, model_plan, random_agent, random_unit }
 
 // Plans with bundles of 100, and returns each agent's bundles and the number kept back.
 fn shares(agents: [Agent], bundles: Size) -> (List<Int>, Int) {
@@ -50,86 +51,30 @@ test "an empty van, or no agents" {
   expect shares([], 4) == ([], 4)
 }
 
-// A slow model, in whole units of money, that shares no code with the library and caches nothing.
-// As in `day`, a negative request is a withdrawal.
-data ModelAgent { cash: Int, balance: Int, minimum: Size, days: List<List<Int>>, bundles: Int = 0 }
-
-const model_bundle = 10
-
-fn ModelAgent.can_buy(self, more: Int) -> Bool { (@bundles + more) * model_bundle <= @balance }
-
-fn ModelAgent.refused_with(self, more: Int) -> Int {
-  top_up = (@bundles + more) * model_bundle
-  var refused = 0
-  for requests in @days {
-    var cash = @cash + top_up, balance = @balance - top_up
-    for change in requests {
-      if cash + change < 0 {
-        refused += 1
-      } else if balance - change >= 0 {
-        cash += change
-        balance -= change
-      }
-    }
+fn expected_delivery(agent: ModelAgent, unit: Int) -> Delivery {
+  Delivery {
+    agent: agent.name,
+    bundles: agent.bundles,
+    cash: Money.units(agent.bundles * model_bundle * unit),
+    for_minimum: agent.for_minimum,
+    shortfall: Shortfall { cannot_pay: agent.cannot_pay(), van_empty: agent.van_empty() },
+    refused_before: agent.refused_before(),
+    refused_after: agent.refused_with(0),
   }
-
-  refused
-}
-
-// Sets each agent's bundles, and returns the number kept back.
-fn model_plan(edit agents: List<ModelAgent>, loaded: Int) -> Int {
-  var left = loaded
-  for _ in 0..loaded {
-    for edit agent in agents {
-      if left > 0 and agent.bundles < agent.minimum and agent.can_buy(1) {
-        agent.bundles += 1
-        left -= 1
-      }
-    }
-  }
-
-  var lot = 1
-  while lot <= left {
-    gains = agents.map(agent => {
-      if agent.can_buy(lot) { agent.refused_with(0) - agent.refused_with(lot) } else { 0 }
-    })
-
-    if gains.find_where(gain => gain > 0 and gain == gains.max()) is some(winner) {
-      agents[winner].bundles += lot
-      left -= lot
-      lot = 1
-    } else {
-      lot += 1
-    }
-  }
-
-  left
-}
-
-// Amounts are close to a bundle's value, so that ties, lots and empty balances are all common.
-fn random_agent(edit rng: random.Rng) -> ModelAgent {
-  days = List.filled_by(rng.below(4), _ => List.filled_by(rng.below(9), _ => rng.below(45) - 30))
-  minimum = if rng.below(3) == 0 { rng.below(5) } else { 0 }
-  ModelAgent { cash: rng.below(20), balance: rng.below(90), minimum, days }
 }
 
 test "plans agree with the model" (seed: u64) {
   var rng = random.new(seed)
-  drawn = List.filled_by(rng.below(7), _ => random_agent(edit rng))
-  agents = drawn.map(agent => Agent {
-    name: "kiosk",
-    cash: Money.units(agent.cash * 100),
-    balance: Money.units(agent.balance * 100),
-    minimum: agent.minimum,
-    days: agent.days.map(requests => day(requests)),
-  })
+  drawn = List.filled_by(rng.below(7), i => random_agent(edit rng, "kiosk {i}"))
+  unit = random_unit(edit rng)
+  agents = drawn.map(agent => agent.as_agent(unit))
 
   for loaded in 0..20 {
-    var model = copy drawn
-    kept_back = model_plan(edit model, loaded)
-    made = plan(agents, Van { bundles: loaded, bundle_value: Money.units(model_bundle * 100) })
-    expect made.kept_back == kept_back
-    expect made.deliveries.map(delivery => (delivery.bundles, delivery.refused_after))
-      == model.map(agent => (agent.bundles, agent.refused_with(0)))
+    model = model_plan(drawn, loaded)
+    made = plan(agents, Van { bundles: loaded, bundle_value: Money.units(model_bundle * unit) })
+    expect made.kept_back == model.kept_back
+    expect made.deliveries == model.agents.map(agent => expected_delivery(agent, unit))
+    expect made.awards.map(each => (Int(each.agent), each.lot.bundles, each.lot.gain))
+      == model.awards.map(each => (each.agent, each.bundles, each.gain))
   }
 }

@@ -1,0 +1,102 @@
+// A slow model of planning, in whole units of money. It shares no code with the library, and caches
+// nothing.
+import random { Rng }
+import ./replay { Agent, Money, Request }
+
+// A negative request is a withdrawal.
+pub data ModelAgent {
+  name: Text,
+  cash: Int,
+  balance: Int,
+  minimum: Size,
+  days: List<List<Int>>,
+  bundles: Int = 0,
+  for_minimum: Int = 0,
+}
+
+pub data ModelAward { agent: Int, bundles: Int, gain: Int }
+pub data ModelPlan { agents: List<ModelAgent>, kept_back: Int, awards: List<ModelAward> }
+
+pub const model_bundle = 10
+
+fn ModelAgent.can_buy(self, more: Int) -> Bool { (@bundles + more) * model_bundle <= @balance }
+
+pub fn ModelAgent.refused_with(self, more: Int) -> Int {
+  top_up = (@bundles + more) * model_bundle
+  var refused = 0
+  for requests in @days {
+    var cash = @cash + top_up, balance = @balance - top_up
+    for change in requests {
+      if cash + change < 0 {
+        refused += 1
+      } else if balance - change >= 0 {
+        cash += change
+        balance -= change
+      }
+    }
+  }
+
+  refused
+}
+
+pub fn ModelAgent.refused_before(self) -> Int { @refused_with(-@bundles) }
+
+// How many of the minimum's bundles are beyond the balance.
+pub fn ModelAgent.cannot_pay(self) -> Int {
+  List.filled_by(@minimum, i => (i + 1) * model_bundle).count(cost => cost > @balance)
+}
+
+pub fn ModelAgent.van_empty(self) -> Int { @minimum - @for_minimum - @cannot_pay() }
+
+pub fn model_plan(drawn: [ModelAgent], loaded: Int) -> ModelPlan {
+  var agents = copy drawn, left = loaded, awards = List<ModelAward>()
+  for _ in 0..loaded {
+    for edit agent in agents {
+      if left > 0 and agent.bundles < agent.minimum and agent.can_buy(1) {
+        agent.bundles += 1
+        agent.for_minimum += 1
+        left -= 1
+      }
+    }
+  }
+
+  var lot = 1
+  while lot <= left {
+    gains = agents.map(agent => {
+      if agent.can_buy(lot) { agent.refused_with(0) - agent.refused_with(lot) } else { 0 }
+    })
+
+    if gains.find_where(gain => gain > 0 and gain == gains.max()) is some(winner) {
+      agents[winner].bundles += lot
+      awards.push(ModelAward { agent: winner, bundles: lot, gain: gains[winner] })
+      left -= lot
+      lot = 1
+    } else {
+      lot += 1
+    }
+  }
+
+  ModelPlan { agents, kept_back: left, awards }
+}
+
+// Amounts are close to a bundle's value, so that ties, lots and empty balances are all common.
+pub fn random_agent(edit rng: Rng, name: Str) -> ModelAgent {
+  days = List.filled_by(rng.below(4), _ => List.filled_by(rng.below(9), _ => rng.below(45) - 30))
+  minimum = if rng.below(3) == 0 { rng.below(5) } else { 0 }
+  ModelAgent { name, cash: rng.below(20), balance: rng.below(90), minimum, days }
+}
+
+// Returns what one of the model's units stands for, in hundredths.
+pub fn random_unit(edit rng: Rng) -> Int {
+  [1, 7, 100, 123_456, 10_000_000_000_000_000][rng.below(5)]
+}
+
+pub fn ModelAgent.as_agent(self, unit: Int) -> Agent {
+  days = @days.map(changes => changes.map(change => Request {
+    kind: if change < 0 { :withdrawal } else { :deposit },
+    amount: Money.units(change.abs() * unit),
+  }))
+
+  cash = Money.units(@cash * unit)
+  Agent { name: @name, cash, balance: Money.units(@balance * unit), minimum: @minimum, days }
+}
