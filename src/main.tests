@@ -1,5 +1,8 @@
 // These tests run the real main on a simulated machine.
+import random
 import server/scenarios { CommandResult, run_command, write_file }
+import ./drawn_sheets { agents_sheet, names, requests_sheet }
+import ./model { ModelAgent, ModelPlan, model_bundle, model_plan, random_agent, random_unit }
 
 const sample_agents: Str = embed "../sample/agents.csv"
 const sample_requests: Str = embed "../sample/requests.csv"
@@ -58,5 +61,69 @@ test "an impossible van is refused" with scenarios {
     ran = run_command("agents requests {van}")
     expect ran.exit_code == 2 and ran.stdout == ""
     expect ran.stderr.lines()[0].contains(culprit)
+  })
+}
+
+// Puts a bar between a table's cells in place of the padding, which the fixed samples check.
+fn unpadded(output: Str) -> Text {
+  var text: Text = output
+  while text.contains("   ") { text = text.replace("   ", "  ") }
+  text.replace("\n  ", "\n").replace("  ", "|")
+}
+
+fn money_text(hundredths: Int) -> Text {
+  "{(hundredths / 100).with_commas()}.{(hundredths % 100).zero_pad(2)}"
+}
+
+fn expected_row(agent: ModelAgent, unit: Int) -> Text {
+  cash = money_text(agent.bundles * model_bundle * unit)
+  var row = "{agent.name}|{agent.bundles}|{cash}|{agent.refused_before()}|{agent.refused_with(0)}"
+  if agent.minimum > 0 { row.add("|{agent.minimum}") }
+  if agent.cannot_pay() > 0 { row.add(", {agent.cannot_pay()} short (can't pay)") }
+  if agent.van_empty() > 0 { row.add(", {agent.van_empty()} short (van empty)") }
+  row + "\n"
+}
+
+fn expected_list(model: ModelPlan, loaded: Int, unit: Int) -> Text {
+  before = model.agents.sum(agent => agent.refused_before())
+  after = model.agents.sum(agent => agent.refused_with(0))
+  "Agent|Bundles|Cash|Refused before|After|Minimum\n"
+    + model.agents.map(agent => expected_row(agent, unit)).join("")
+    + "\nBundles: {loaded - model.kept_back} delivered, {model.kept_back} kept back.\n"
+    + "Withdrawals refused in the replay: {before} before, {after} after.\n"
+}
+
+fn expected_awards(model: ModelPlan) -> Text {
+  if model.awards.is_empty() { return "\nNothing was awarded beyond the minimums.\n" }
+
+  var text = "\nAward|Agent|Bundles|Refusals prevented\n"
+  for index, award in model.awards {
+    text.add("{index + 1}|{model.agents[award.agent].name}|{award.bundles}|{award.gain}\n")
+  }
+
+  text
+}
+
+test "drawn sheets print the model's list and awards" (seed: u64) with scenarios {
+  var rng = random.new(seed)
+  drawn = rng.sample(names, rng.between(0, names.size)).map(name => random_agent(edit rng, name))
+  unit = random_unit(edit rng)
+  agents = drawn.map(agent => agent.as_agent(unit))
+  bundle_value = money_text(model_bundle * unit).replace(",", "")
+
+  scenarios.run(main, autostart: false, () => {
+    write_file("agents", agents_sheet(edit rng, agents))
+    write_file("requests", requests_sheet(edit rng, agents))
+
+    // The first van often can't cover the minimums, and the second often has bundles to spare.
+    for loaded in [rng.below(5), rng.between(5, 25)] {
+      model = model_plan(drawn, loaded)
+      list = expected_list(model, loaded, unit)
+      for (flag, expected) in [("", list), (" --explain", list + expected_awards(model))] {
+        ran = run_command("agents requests --bundles {loaded} --bundle-value {bundle_value}{flag}")
+        expect CommandResult { ..ran, stdout: unpadded(ran.stdout) }
+          == CommandResult { stdout: expected }
+      }
+    }
   })
 }
