@@ -42,7 +42,9 @@ fn main() -> u8 {
   plan = planner.plan(agents, Van { bundles: options.bundles, bundle_value: options.bundle_value })
   var output = report.delivery_list(plan)
   if options.explain { output.add("\n" + report.explanation(plan)) }
-  io.with_stdout(add => add(output)) catch e {
+
+  // With `with_stdout` or a print, a closed pipe would end the program with no message.
+  io.write_stdout(output) catch e {
     return io.report(3, "kiosk-cash: the output is incomplete: {e}")
   }
 

@@ -1,6 +1,6 @@
 // These tests run the real main on a simulated machine.
 import random
-import server/scenarios { CommandResult, run_command, write_file }
+import server/scenarios { CommandResult, run_command, start_command, write_file }
 import ./drawn_sheets { agents_sheet, names, requests_sheet }
 import ./model { ModelAgent, ModelPlan, model_bundle, model_plan, random_agent, random_unit }
 
@@ -61,6 +61,15 @@ test "an impossible van is refused" with scenarios {
     ran = run_command("agents requests {van}")
     expect ran.exit_code == 2 and ran.stdout == ""
     expect ran.stderr.lines()[0].contains(culprit)
+  })
+}
+
+test "a list that nobody receives is reported as lost" with scenarios {
+  with_sample(() => {
+    command = start_command(sample_command)
+    command.close_output()
+    expect command.wait_for_exit(1s) == 3
+    expect command.stderr().starts_with("kiosk-cash: the output is incomplete: ")
   })
 }
 
