@@ -20,6 +20,18 @@ test "the list shows every agent, and why a minimum fell short" {
   expect explanation(made) == "Nothing was awarded beyond the minimums.\n"
 }
 
+// Drawn agents seldom have a minimum that does harm.
+test "the list doesn't hide that a minimum leaves more refusals" {
+  expect delivery_list(planned([kiosk(500, 1000, [-1500, -10, -10], minimum: 1)], 1)) == """
+    Agent  Bundles      Cash  Refused before  After  Minimum
+    kiosk        1  1,000.00               1      2  1
+
+    Bundles: 1 delivered, 0 kept back.
+    Withdrawals refused in the replay: 1 before, 2 after.
+
+    """
+}
+
 test "the explanation lists the awards in order" {
   ada = Agent { ..kiosk(0, 9000, [-2500]), name: "Ada" }
   bo = Agent { ..kiosk(0, 9000, [-1, -1]), name: "Bo" }
