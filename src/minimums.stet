@@ -15,6 +15,8 @@ pub fn deal(due: [Int], loaded: Size) -> List<Int> {
   var dealt = List.filled(due.size, 0), left: Int = loaded
   for round in 0..(due.max() else 0) {
     invariant dealt.size == due.size and left >= 0 and dealt.sum() + left == loaded
+
+    // Each round starts level: everyone has had one bundle a round, or all that they're due.
     invariant every i in 0..due.size { dealt[i] == min(due[i], round) }
 
     for agent in 0..due.size {

@@ -88,7 +88,6 @@ fn by_day(visits: [Visit]) -> List<List<Visit>> {
   claim every i in 1..result.size { result[i - 1][0].date < result[i][0].date }
 
   in_order = visits.sorted_by(visit => (visit.date, visit.time))
-  prove keeps_ties(in_order, visits, (a, b) => comes_before(a, b))
   proof days_are_in_order(in_order)
   days = in_order.chunks_by(visit => visit.date).map(day => copy day)
   prove identical(days, in_order.chunks_by(visit => visit.date))
@@ -122,6 +121,8 @@ proof fn days_are_in_order(visits: [Visit]) {
     prove identical(days[0], visits[..end])
     prove identical(days[1..], visits[end..].chunks_by(visit => visit.date))
     prove every i in 0..end { visits[i].date == visits[0].date }
+
+    // The next day starts on a different date, which in a sorted list is a later one.
     prove if end < visits.size { visits[0].date < visits[end].date }
     days_are_in_order(visits[end..])
   }
