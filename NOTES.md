@@ -14,6 +14,9 @@
 4. **What is a minimum, and what if it can't be met?** It's a number of bundles to deliver, set for
    each agent. It gives way to what the agent can pay for and to what the van holds. The plan is
    still made, and says who is short.
+5. **Should the `time` column be required?** It isn't, since some records have only their order. So
+   times under another heading, such as `hour` or a misspelling, are ignored with no warning, and the
+   rows' order decides.
 
 ## Rules that must always hold
 1. The bundles delivered and the bundles kept back add up to the bundles loaded.
@@ -26,6 +29,9 @@
    cash is kept back that would do so for an agent who can pay for it.
 6. A replay takes customers in order, and a kiosk never hands out cash or electronic money that it
    doesn't have.
+7. Every row of requests counts once, for its agent, in the day for its date, in order of time and
+   then of line.
+8. The command prints the plan's own figures, and doesn't exit with 0 if any of them were lost.
 
 ## Other rules
 - A van that can't cover the minimums deals one bundle at a time to each agent who is still short.

@@ -25,7 +25,8 @@ prints
     Bundles: 6 delivered, 1 kept back.
     Withdrawals refused in the replay: 12 before, 1 after.
 
-Add `--explain` to list the awards in order. Bad input exits with 2, and lost output with 3.
+Add `--explain` to list the awards in order. Bad input exits with 2. Lost output exits with 3, as
+when the disk is full or a pipe is closed early.
 
 The two files are CSV, with these headings in any order. Other columns are ignored. Amounts have up
 to two decimal places, and names are matched without regard to case.
@@ -43,7 +44,8 @@ to two decimal places, and names are matched without regard to case.
 Include the requests that were refused, and cover the same period for every agent.
 
 A month for 2,000 agents (4.8 million requests) and 20,000 bundles takes about 4 seconds and 860 MB.
-Time grows with the number of agents times the number of bundles.
+Time grows with the number of agents times the number of bundles. An agent with a refusal that no
+top-up prevents also costs a replay for each bundle in the van that they could pay for.
 
 ## The library
 
@@ -65,22 +67,36 @@ fn main() {
 
 ## What's proved
 
-`planner.plan` returns a plan for any agents and any van, given enough time and memory. The one panic
-that the proof allows needs 2^63 refusals by one agent. In every plan:
+`planner.plan` returns a plan for any agents and any van, given enough time and memory. The only
+panic that the proof allows needs 2^63 refusals by one agent. In every plan:
 - The bundles delivered and kept back add up to the bundles loaded.
 - No agent gets more cash than their balance can pay for.
 - Every minimum is met as far as its agent can pay. If the van is too small for that, all of it goes
   to the minimums, evenly, and the plan says how far each falls short.
 - Each further bundle goes to the agent who can pay for it and gains most from it. Several go
-  together only if fewer would help nobody, and then to the agent who gains most from that many.
+  together only if fewer would help nobody, and then to the agent who gains most from that many. A
+  tie goes to the agent who is listed first.
 - Cash beyond a minimum leaves its agent refusing fewer withdrawals in the replay. No number of the
   bundles kept back would do that for an agent who can pay for them.
 - The counts of refusals are those of a replay that takes each day's requests in order, and serves
   exactly those that the cash or the balance covers.
 
-An agent's requests, once read, are sorted into one day for each date. Each lands exactly once, in
-order of time, and at equal times in the order that they were read.
+The function that sorts one agent's rows into days is proved too, for calls that return. It makes
+one day for each date, and each row lands exactly once, in order of time, and at equal times in the
+order that it was given.
 
-Reading the CSV files, matching each row to its agent, printing the list and the command line are
-only tested. Whole plans are also tested against a slow, separate model. The ranges of amounts are
-checked at run time, where they come in.
+The proofs stop there. They don't say that a call is quick, or that no other plan would prevent more
+refusals. The ranges of amounts are checked at run time, where they come in.
+
+## What's only tested
+
+- **Reading the sheets:** the CSV, matching each row to its agent, and handing the sorted days to
+  the planner. Drawn histories are written out with their rows and columns scrambled, and have to
+  read back the same. Bad sheets are tried by fixed examples.
+- **The printed list and awards.** On drawn sheets, the command has to print every name and figure
+  that a slow, separate model gives. The library's plans are compared with that model too. The
+  columns' padding is tried by fixed examples.
+- **The command line and exit codes,** by fixed examples. Lost output is tried on the built program,
+  with a full disk, no standard output, and a reader that stops partway.
+- **Size:** the built program plans one uniform district of 900,000 requests. The times and memory
+  above were measured by hand.
