@@ -64,6 +64,15 @@ test "an impossible van is refused" with scenarios {
   })
 }
 
+test "ten thousand, written as 10.000, isn't taken for ten" with scenarios {
+  with_sample(() => {
+    expect run_command("{sample_command.replace("10000", "10.000")}").exit_code == 2
+
+    write_file("requests", sample_requests.replace("withdrawal,18000", "withdrawal,18.000"))
+    expect run_command(sample_command).exit_code == 2
+  })
+}
+
 test "a list that nobody receives is reported as lost" with scenarios {
   with_sample(() => {
     command = start_command(sample_command)
