@@ -145,3 +145,38 @@ test "drawn sheets print the model's list and awards" (seed: u64) with scenarios
     }
   })
 }
+
+// Writes an amount as a spreadsheet might, with these marks and at least this many decimal places.
+fn styled(hundredths: Int, thousands: Str, point: Str, places: Int) -> Text {
+  whole = (hundredths / 100).with_commas().replace(",", thousands)
+  var fraction = (hundredths % 100).zero_pad(2) + "0000"
+  while fraction.size > places and fraction.ends_with("0") { _ = fraction.pop() }
+  if fraction.is_empty() { whole } else { whole + point + fraction }
+}
+
+test "an amount is read as it was meant, or else refused" (seed: u64) with scenarios {
+  var rng = random.new(seed)
+  hundredths = rng.between(1, 999) * 10.pow(rng.below(7))
+  places = rng.below(5)
+
+  // This plan changes if any one of the four amounts is read as less than the others.
+  expected = "Ada|1|{money_text(hundredths)}|1|0"
+  scenarios.run(main, autostart: false, () => {
+    for (thousands, point) in [("", "."), (",", "."), (".", ","), (" ", ","), ("'", ".")] {
+      for tried in 0..4 {
+        var amounts = List.filled(4, styled(hundredths, "", ".", 2))
+        amounts[tried] = styled(hundredths, thousands, point, places)
+        [cash, balance, amount, bundle] = amounts else panic("there are four")
+        request = "Ada,2027-01-04,09:00,withdrawal,\"{amount}\"\n"
+        write_file("agents", "agent,cash,balance,minimum\nAda,\"{cash}\",\"{balance}\",9\n")
+        write_file("requests", "agent,date,time,kind,amount\n" + request.repeat(2))
+
+        ran = run_command("agents requests --bundles 9 --bundle-value \"{bundle}\"")
+        may_refuse = thousands != "" or places == 3
+        if may_refuse and ran.exit_code == 2 and ran.stdout == "" { continue }
+        expect ran.exit_code == 0
+        expect unpadded(ran.stdout).lines()[1] == expected + "|9, 8 short (can't pay)"
+      }
+    }
+  })
+}
