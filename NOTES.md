@@ -38,3 +38,5 @@
 - A tie goes to the agent who is listed first, both for a minimum and for a gain.
 - A minimum is delivered even if the replay shows no gain from it, or a loss.
 - Times are cut to the millisecond, so requests within the same one keep the rows' order.
+- Extra zeros after an amount's point are allowed, except that exactly three places are refused,
+  since `10.000` may mean ten thousand.

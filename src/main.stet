@@ -3,17 +3,20 @@ import cli
 import io
 import system
 import ./planner { Van }
-import ./replay { Agent, BundleValue }
+import ./replay { Agent }
 import ./report
 import ./sheets
+import ./written { WrittenAmount }
+
+type WrittenBundle = WrittenAmount where it.value >= 0.01, "must be at least 0.01"
 
 // Shares a van's bundles of cash among mobile money agents, and prints the delivery list.
 data Options {
-  agents: cli.File,           // CSV with the columns agent, cash, balance and minimum
-  requests: cli.File,         // CSV with the columns agent, date, time (optional), kind and amount
-  bundles: Size,              // how many bundles are loaded
-  bundle_value: BundleValue,  // the cash in each bundle
-  explain: Bool,              // also list the awards beyond the minimums, in order
+  agents: cli.File,  // CSV with the columns agent, cash, balance and minimum
+  requests: cli.File,  // CSV with the columns agent, date, time (optional), kind and amount
+  bundles: Size,  // how many bundles are loaded
+  bundle_value: WrittenBundle,  // the cash in each bundle
+  explain: Bool,  // also list the awards beyond the minimums, in order
 }
 
 Options is cli.Cli {
@@ -39,7 +42,8 @@ fn main() -> u8 {
     return io.report(2, "kiosk-cash: {system.unquoted_line(e.message)}")
   }
 
-  plan = planner.plan(agents, Van { bundles: options.bundles, bundle_value: options.bundle_value })
+  van = Van { bundles: options.bundles, bundle_value: options.bundle_value.value }
+  plan = planner.plan(agents, van)
   var output = report.delivery_list(plan)
   if options.explain { output.add("\n" + report.explanation(plan)) }
 

@@ -2,18 +2,19 @@
 import csv
 import time
 import unicode
-import ./replay { Agent, Amount, Day, Kind, Request }
+import ./replay { Agent, Day, Kind, Request }
+import ./written { WrittenAmount }
 
 // The minimum's column is required even if it's empty, so that a misspelled heading can't quietly
 // cost the villages their cash.
-data AgentRow { agent: Name, cash: Amount, balance: Amount, minimum: Size? }
+data AgentRow { agent: Name, cash: WrittenAmount, balance: WrittenAmount, minimum: Size? }
 
 data RequestRow {
   agent: Name,
   date: time.Date,
   time: time.TimeOfDay = midnight,
   kind: Kind,
-  amount: Amount,
+  amount: WrittenAmount,
 }
 
 type Name = Text where not it.is_blank(), "can't be blank"
@@ -42,7 +43,12 @@ pub fn read_agents(sheet: Str) -> List<Agent> {
   each_row<AgentRow>(sheet, (row, line) => {
     name = row.agent
     if not names.add(unicode.name_key(name)) { fail NameError { line, name, problem: :repeated } }
-    agents.push(Agent { name, cash: row.cash, balance: row.balance, minimum: row.minimum else 0 })
+    agents.push(Agent {
+      name,
+      cash: row.cash.value,
+      balance: row.balance.value,
+      minimum: row.minimum else 0,
+    })
   })
 
   agents
@@ -54,7 +60,7 @@ pub fn with_history(agents: [Agent], sheet: Str) -> List<Agent> {
   each_row<RequestRow>(sheet, (row, line) => {
     edit theirs = visits.get(unicode.name_key(row.agent))
       else fail NameError { line, name: row.agent, problem: :unknown }
-    request = Request { kind: row.kind, amount: row.amount }
+    request = Request { kind: row.kind, amount: row.amount.value }
     theirs.push(Visit { date: row.date, time: row.time, request })
   })
 

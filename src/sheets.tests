@@ -86,9 +86,9 @@ test "a missing column is refused, even if there are no rows" {
 test agents_error {
   "Ada,0,0,\nada,0,0,"       => "agent: ada is listed twice, on line 3"
   " ,0,0,"                   => "agent: can't be blank, on line 2"
-  "Ada,-1,0,"                => "cash: must be 0 to 10000000000000000, on line 2"
-  "Ada,0,0.001,"             => "balance: must be a number with at most 2 decimal places, on line 2"
-  "Ada,0,10000000000000001," => "balance: must be 0 to 10000000000000000, on line 2"
+  "Ada,-1,0,"                => "cash: must be 0 to 10000000000000000, with at most 2 decimal places, on line 2"
+  "Ada,0,0.001,"             => "balance: must be 0 to 10000000000000000, with at most 2 decimal places, on line 2"
+  "Ada,0,10000000000000001," => "balance: must be 0 to 10000000000000000, with at most 2 decimal places, on line 2"
   "Ada,0,0,-1"               => "minimum: must be at least 0, and not too large, on line 2"
   "Ada,0"                    => "a row has a different number of cells than the header, on line 2"
 }
@@ -97,6 +97,6 @@ test requests_error {
   "Cy,2027-01-04,09:00,deposit,1"  => "agent: Cy isn't in the list of agents, on line 2"
   "Bo,2027-02-30,09:00,deposit,1"  => "date: must be a date, such as 2026-01-02, on line 2"
   "Bo,2027-01-04,,deposit,1"       => "time: must be a time of day, such as 09:30, on line 2"
-  "Bo,2027-01-04,09:00,deposit,-1" => "amount: must be 0 to 10000000000000000, on line 2"
+  "Bo,2027-01-04,09:00,deposit,-1" => "amount: must be 0 to 10000000000000000, with at most 2 decimal places, on line 2"
   "Bo,2027-01-04,09:00,loan,1"     => "kind: must be one of the allowed values (withdrawal, deposit), on line 2"
 }
