@@ -180,3 +180,24 @@ test "an amount is read as it was meant, or else refused" (seed: u64) with scena
     }
   })
 }
+
+// In the rows' order the deposit pays for the withdrawal, but by the times it comes too late.
+fn run_with_times_under(heading: Str) -> CommandResult {
+  write_file("agents", "agent,cash,balance,minimum\nAda,0,5000,\n")
+  write_file(
+    "requests",
+    """
+      agent,date,{heading},kind,amount
+      Ada,2027-01-04,17:00,deposit,900
+      Ada,2027-01-04,09:00,withdrawal,900
+      """,
+  )
+  run_command("agents requests --bundles 1 --bundle-value 1000")
+}
+
+test "a no-break space after the time's heading doesn't hide the times" with scenarios {
+  scenarios.run(main, autostart: false, () => {
+    expect run_with_times_under("time").stdout.contains("1 delivered")
+    expect run_with_times_under("time\u{a0}") == run_with_times_under("time")
+  })
+}
