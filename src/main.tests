@@ -201,3 +201,18 @@ test "a no-break space after the time's heading doesn't hide the times" with sce
     expect run_with_times_under("time\u{a0}") == run_with_times_under("time")
   })
 }
+
+const no_times_warning =
+  "kiosk-cash: requests: warning: there's no time column, so the rows' order decides\n"
+
+test "whatever their heading, times are used or the command says that they weren't" with scenarios {
+  heading = each("", " ", "\u{a0}", "\u{200b}", "\u{feff}")
+    + each("time", "TIME", "tiem", "hour", "timestamp", "")
+    + each("", "\t", "\u{a0}", "\u{200e}", " (EAT)")
+
+  scenarios.run(main, autostart: false, () => {
+    ran = run_with_times_under(heading)
+    expect ran.exit_code == 0
+    expect ran.stderr == if ran.stdout.contains("1 delivered") { "" } else { no_times_warning }
+  })
+}
