@@ -15,8 +15,8 @@
    each agent. It gives way to what the agent can pay for and to what the van holds. The plan is
    still made, and says who is short.
 5. **Should the `time` column be required?** It isn't, since some records have only their order. So
-   times under another heading, such as `hour` or a misspelling, are ignored with no warning, and the
-   rows' order decides.
+   times under another heading, such as `hour` or a misspelling, are ignored, and the rows' order
+   decides. The command warns of that, but still prints its list and exits with 0.
 
 ## Rules that must always hold
 1. The bundles delivered and the bundles kept back add up to the bundles loaded.

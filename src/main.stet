@@ -23,11 +23,21 @@ Options is cli.Cli {
   agents as "AGENTS", requests as "REQUESTS", bundle_value as "--bundle-value AMOUNT"
 }
 
+const no_times = "there's no time column, so the rows' order decides"
+
 data InputError { message: Text }
 
 fn load(options: Options) -> List<Agent> {
   agents = read_sheet(options.agents.path(), sheet => sheets.read_agents(sheet))
-  read_sheet(options.requests.path(), sheet => sheets.with_history(agents, sheet))
+  requests = options.requests.path()
+  read_sheet(requests, sheet => {
+    with_days = sheets.with_history(agents, sheet)
+    if not sheets.has_times(sheet) {
+      io.print_error("kiosk-cash: {requests}: warning: {no_times}")
+    }
+
+    with_days
+  })
 }
 
 // Whatever goes wrong, the message names the file.

@@ -9,6 +9,9 @@ const sample_requests: Str = embed "../sample/requests.csv"
 const sample_plan: Str = embed "../sample/plan.txt"  // worked out by hand
 const sample_command = "agents requests --bundles 7 --bundle-value 10000"
 
+const no_times_warning =
+  "kiosk-cash: requests: warning: there's no time column, so the rows' order decides\n"
+
 fn with_sample(scene: fn()) {
   files = [("agents", sample_agents), ("requests", sample_requests)]
   scenarios.run(main, autostart: false, files: files.map(x => (x.0, x.1.bytes)), scene)
@@ -131,7 +134,9 @@ test "drawn sheets print the model's list and awards" (seed: u64) with scenarios
 
   scenarios.run(main, autostart: false, () => {
     write_file("agents", agents_sheet(edit rng, agents))
-    write_file("requests", requests_sheet(edit rng, agents))
+    requests = requests_sheet(edit rng, agents)
+    write_file("requests", requests)
+    warning = if requests.lower_ascii().contains("time") { "" } else { no_times_warning }
 
     // The first van often can't cover the minimums, and the second often has bundles to spare.
     for loaded in [rng.below(5), rng.between(5, 25)] {
@@ -140,7 +145,7 @@ test "drawn sheets print the model's list and awards" (seed: u64) with scenarios
       for (flag, expected) in [("", list), (" --explain", list + expected_awards(model))] {
         ran = run_command("agents requests --bundles {loaded} --bundle-value {bundle_value}{flag}")
         expect CommandResult { ..ran, stdout: unpadded(ran.stdout) }
-          == CommandResult { stdout: expected }
+          == CommandResult { stdout: expected, stderr: warning }
       }
     }
   })
@@ -201,9 +206,6 @@ test "a no-break space after the time's heading doesn't hide the times" with sce
     expect run_with_times_under("time\u{a0}") == run_with_times_under("time")
   })
 }
-
-const no_times_warning =
-  "kiosk-cash: requests: warning: there's no time column, so the rows' order decides\n"
 
 test "whatever their heading, times are used or the command says that they weren't" with scenarios {
   heading = each("", " ", "\u{a0}", "\u{200b}", "\u{feff}")

@@ -70,6 +70,10 @@ pub fn with_history(agents: [Agent], sheet: Str) -> List<Agent> {
   })
 }
 
+// Without a time column, `with_history` goes by the rows' order. That's wrong for a sheet whose
+// times are under another heading, so tell whoever supplied it.
+pub fn has_times(sheet: Str) -> Bool { reader_of(sheet).names.has("time") }
+
 fn days_of(visits: [Visit]) -> List<Day> {
   by_day(visits).map(day => day.map(visit => visit.request))
 }
@@ -137,8 +141,7 @@ proof fn days_are_in_order(visits: [Visit]) {
 // Passes each row, and the number of its line, to `handle`.
 fn each_row<Row: csv.Csv + Owned, E>(sheet: Str, handle: fn(Row, Int) fails E) {
   options = csv.RecordOptions { allow_missing: ["time"], trim_cells: true }
-  var reader = csv.named_reader(sheet, ',')
-  reader.rename_columns(name => name.trim().lower_ascii())
+  var reader = reader_of(sheet)
 
   // Decoding would notice a missing column too, but not in a sheet that has no rows.
   for column in csv.column_names<Row>() {
@@ -151,4 +154,10 @@ fn each_row<Row: csv.Csv + Owned, E>(sheet: Str, handle: fn(Row, Int) fails E) {
     if reader.row.all(cell => cell.is_blank()) { continue }
     handle(reader.decode<Row>(options), reader.line)
   }
+}
+
+fn reader_of(sheet: Str) -> csv.Reader {
+  var reader = csv.named_reader(sheet, ',')
+  reader.rename_columns(heading => unicode.name_key(heading))
+  reader
 }

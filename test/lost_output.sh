@@ -8,7 +8,7 @@ awk 'BEGIN {
   for (agent = 1; agent <= 30000; agent++) print "kiosk " agent ",0,0,"
 }' > many.csv
 head -n 2 many.csv > one.csv
-echo "agent,date,kind,amount" > requests.csv
+echo "agent,date,time,kind,amount" > requests.csv
 
 plan() {
   code=0
