@@ -78,6 +78,12 @@ test "every row lands once, in its agent's day and in its place" (seed: u64) {
   expect with_history(listed, requests_sheet(edit rng, agents)) == agents
 }
 
+test "a row isn't given to two agents who share a name" {
+  twins = [Agent { name: "Ada", cash: 0, balance: 0 }, Agent { name: "ADA", cash: 9, balance: 9 }]
+  sheet = requests_header + "Ada,2027-01-04,09:00,withdrawal,5"
+  expect with_history(twins, sheet) fails NameError { line: 2, .. }
+}
+
 test "a missing column is refused, even if there are no rows" {
   expect read_agents("agent,cash,balance,minimun") fails csv.RecordError { column: "minimum", .. }
   expect histories("") fails csv.RecordError { column: "agent", .. }
