@@ -84,6 +84,24 @@ test "a row isn't given to two agents who share a name" {
   expect with_history(twins, sheet) fails NameError { line: 2, .. }
 }
 
+// A caller's agents needn't have come from `read_agents`, so names may repeat or be missing.
+test "a row goes to the one agent with its name, or is refused" (seed: u64) {
+  var rng = random.new(seed)
+  spellings: List<Text> = ["Ada", "ADA", "Bo", "bo", "Cy"]
+  listed = List.filled_by(rng.below(5), _ => spellings[rng.below(spellings.size)])
+  named = List.filled_by(rng.below(4), _ => spellings[rng.below(spellings.size)])
+  agents = listed.map(name => Agent { name, cash: 0, balance: 0 })
+  sheet = requests_header + named.map(name => "{name},2027-01-04,09:00,deposit,1\n").join("")
+
+  unclear = named.find_where(row => listed.count(name => name.equals_no_case_ascii(row)) != 1)
+  if unclear is some(index) {
+    expect with_history(agents, sheet) fails NameError { line, .. } and line == index + 2
+  } else {
+    expect with_history(agents, sheet).map(agent => agent.days.sum(requests => requests.size))
+      == listed.map(name => named.count(row => name.equals_no_case_ascii(row)))
+  }
+}
+
 test "a missing column is refused, even if there are no rows" {
   expect read_agents("agent,cash,balance,minimun") fails csv.RecordError { column: "minimum", .. }
   expect histories("") fails csv.RecordError { column: "agent", .. }
