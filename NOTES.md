@@ -40,3 +40,4 @@
 - Times are cut to the millisecond, so requests within the same one keep the rows' order.
 - Extra zeros after an amount's point are allowed, except that exactly three places are refused,
   since `10.000` may mean ten thousand.
+- A library caller's agents may share a name, but a row of requests for that name is refused.

@@ -31,6 +31,7 @@ pub data NameError { line: Int, name: Text, problem: NameProblem }
 pub table NameProblem | message: Str {
   repeated            | "is listed twice"
   unknown             | "isn't in the list of agents"
+  ambiguous           | "is the name of more than one agent"
 }
 
 pub NameError is Shown {
@@ -54,20 +55,23 @@ pub fn read_agents(sheet: Str) -> List<Agent> {
   agents
 }
 
-// Returns the agents with the sheet's requests as their past days.
+// Returns the agents with the sheet's requests as their past days, in place of any that they had.
 pub fn with_history(agents: [Agent], sheet: Str) -> List<Agent> {
-  var visits = Map.of(agents, agent => (unicode.name_key(agent.name), List<Visit>()))
+  var positions = Map<Text, List<Int>>()
+  for position, agent in agents {
+    positions.get_or_insert(unicode.name_key(agent.name), []).push(position)
+  }
+
+  var visits = List.filled(agents.size, List<Visit>())
   each_row<RequestRow>(sheet, (row, line) => {
-    edit theirs = visits.get(unicode.name_key(row.agent))
+    matches = positions.get(unicode.name_key(row.agent))
       else fail NameError { line, name: row.agent, problem: :unknown }
+    [position] = matches else fail NameError { line, name: row.agent, problem: :ambiguous }
     request = Request { kind: row.kind, amount: row.amount.value }
-    theirs.push(Visit { date: row.date, time: row.time, request })
+    visits[position].push(Visit { date: row.date, time: row.time, request })
   })
 
-  agents.map(agent => {
-    theirs = visits.get(unicode.name_key(agent.name)) else panic("every agent has an entry")
-    Agent { ..agent, days: days_of(theirs) }
-  })
+  List.filled_by(agents.size, i => Agent { ..agents[i], days: days_of(visits[i]) })
 }
 
 // Without a time column, `with_history` goes by the rows' order. That's wrong for a sheet whose
