@@ -107,6 +107,10 @@ test "a missing column is refused, even if there are no rows" {
   expect histories("") fails csv.RecordError { column: "agent", .. }
 }
 
+test "a missing column is reported on the headings' line" {
+  expect read_agents("\n\nagent,cash,balance\n") fails csv.RecordError { line: 3, .. }
+}
+
 test agents_error {
   "Ada,0,0,\nada,0,0,"       => "agent: ada is listed twice, on line 3"
   " ,0,0,"                   => "agent: can't be blank, on line 2"
