@@ -150,7 +150,7 @@ fn each_row<Row: csv.Csv + Owned, E>(sheet: Str, handle: fn(Row, Int) fails E) {
   // Decoding would notice a missing column too, but not in a sheet that has no rows.
   for column in csv.column_names<Row>() {
     if not reader.names.has(column) and not options.allow_missing.has(column) {
-      fail csv.RecordError { column, line: 1, message: "is missing" }
+      fail csv.RecordError { column, line: reader.line, message: "is missing" }
     }
   }
 
