@@ -49,25 +49,25 @@ top-up prevents also costs a replay for each bundle in the van that they could p
 
 ## The library
 
-From a file in src/:
+In your own project, run `stet add PATH distributor/kiosk_cash`, with the path of this folder. Then:
 
 ```stet
-import ./planner { Van }
-import ./replay { Agent, Day, Request }
+import distributor/kiosk_cash { Agent, Day, Request, Van }
 
 fn main() {
   monday: Day = [Request { kind: :withdrawal, amount: 800 }, Request { kind: :deposit, amount: 50 }]
   ada = Agent { name: "Ada", cash: 100, balance: 5000, days: [monday] }
-  plan = planner.plan([ada], Van { bundles: 3, bundle_value: 1000 })
+  plan = kiosk_cash.plan([ada], Van { bundles: 3, bundle_value: 1000 })
   Console.print("{plan.deliveries[0].bundles} for Ada, {plan.kept_back} kept back")  // 1 and 2
 }
 ```
 
-`sheets` reads agents from CSV text, and `report` writes a plan as text. Only `main` touches files.
+`kiosk_cash/sheets` reads agents from CSV text, and `kiosk_cash/report` writes a plan as text. Only
+the command touches files.
 
 ## What's proved
 
-`planner.plan` returns a plan for any agents and any van, given enough time and memory. The only
+`kiosk_cash.plan` returns a plan for any agents and any van, given enough time and memory. The only
 panic that the proof allows needs 2^63 refusals by one agent. In every plan:
 - The bundles delivered and kept back add up to the bundles loaded.
 - No agent gets more cash than their balance can pay for.

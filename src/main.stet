@@ -2,10 +2,9 @@
 import cli
 import io
 import system
-import ./planner { Van }
-import ./replay { Agent }
-import ./report
-import ./sheets
+import ../kiosk_cash { Agent, Van }
+import ../report
+import ../sheets
 import ./written { WrittenAmount }
 
 type WrittenBundle = WrittenAmount where it.value >= 0.01, "must be at least 0.01"
@@ -53,7 +52,7 @@ fn main() -> u8 {
   }
 
   van = Van { bundles: options.bundles, bundle_value: options.bundle_value.value }
-  plan = planner.plan(agents, van)
+  plan = kiosk_cash.plan(agents, van)
   var output = report.delivery_list(plan)
   if options.explain { output.add("\n" + report.explanation(plan)) }
 

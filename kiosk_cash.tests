@@ -1,6 +1,6 @@
 import random
-import ./helpers { kiosk }
-import ./model { ModelAgent, model_bundle, model_plan, random_agent, random_unit }
+import ./src/helpers { kiosk }
+import ./src/model { ModelAgent, model_bundle, model_plan, random_agent, random_unit }
 
 // Plans with bundles of 100, and returns each agent's bundles and the number kept back.
 fn shares(agents: [Agent], bundles: Size) -> (List<Int>, Int) {

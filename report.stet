@@ -1,6 +1,9 @@
 // A plan as text for people.
+
+pub module
+
 import unicode
-import ./planner { Delivery, Plan }
+import ./kiosk_cash { Delivery, Plan }
 
 // A row for each agent, and then the totals.
 pub fn delivery_list(plan: Plan) -> Text {

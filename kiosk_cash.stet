@@ -1,8 +1,21 @@
 // The library's entry point: `plan` turns agents and a van load into a delivery list.
-import ./awards { Award, are_all_best, award, held_after }
-import ./lots { nothing_helps }
-import ./minimums { deal, is_even }
-import ./replay { Agent, BundleValue, Money }
+
+pub module
+
+import ./src/awards { are_all_best, award, held_after }
+import ./src/lots { nothing_helps }
+import ./src/minimums { deal, is_even }
+import ./src/replay
+
+pub type Agent = replay.Agent
+pub type Day = replay.Day
+pub type Request = replay.Request
+pub type Kind = replay.Kind
+pub type Money = replay.Money
+pub type Amount = replay.Amount
+pub type BundleValue = replay.BundleValue
+pub type Award = awards.Award
+pub type Lot = lots.Lot
 
 pub data Van { bundles: Size, bundle_value: BundleValue }
 

@@ -1,9 +1,12 @@
 // Reads a distributor's two CSV sheets: the agents, and their past requests.
+
+pub module
+
 import csv
 import time
 import unicode
-import ./replay { Agent, Day, Kind, Request }
-import ./written { WrittenAmount }
+import ./kiosk_cash { Agent, Day, Kind, Request }
+import ./src/written { WrittenAmount }
 
 // The minimum's column is required even if it's empty, so that a misspelled heading can't quietly
 // cost the villages their cash.
@@ -39,7 +42,7 @@ pub NameError is Shown {
 }
 
 // Returns the agents in the sheet's order, with no past days.
-pub fn read_agents(sheet: Str) -> List<Agent> {
+pub fn read_agents(sheet: Str) -> List<Agent> fails NameError | csv.ParseError | csv.RecordError {
   var agents = List<Agent>(), names = Set<Text>()
   each_row<AgentRow>(sheet, (row, line) => {
     name = row.agent
@@ -56,7 +59,8 @@ pub fn read_agents(sheet: Str) -> List<Agent> {
 }
 
 // Returns the agents with the sheet's requests as their past days, in place of any that they had.
-pub fn with_history(agents: [Agent], sheet: Str) -> List<Agent> {
+pub fn with_history(agents: [Agent], sheet: Str) -> List<Agent>
+    fails NameError | csv.ParseError | csv.RecordError {
   var positions = Map<Text, List<Int>>()
   for position, agent in agents {
     positions.get_or_insert(unicode.name_key(agent.name), []).push(position)
@@ -76,7 +80,7 @@ pub fn with_history(agents: [Agent], sheet: Str) -> List<Agent> {
 
 // Without a time column, `with_history` goes by the rows' order. That's wrong for a sheet whose
 // times are under another heading, so tell whoever supplied it.
-pub fn has_times(sheet: Str) -> Bool { reader_of(sheet).names.has("time") }
+pub fn has_times(sheet: Str) -> Bool fails csv.ParseError { reader_of(sheet).names.has("time") }
 
 fn days_of(visits: [Visit]) -> List<Day> {
   by_day(visits).map(day => day.map(visit => visit.request))

@@ -1,9 +1,9 @@
-import ./helpers { kiosk }
-import ./planner { Van }
-import ./replay { Agent }
+import ./src/helpers { kiosk }
+import ./kiosk_cash { Van }
+import ./src/replay { Agent }
 
 fn planned(agents: [Agent], bundles: Size) -> Plan {
-  planner.plan(agents, Van { bundles, bundle_value: 1000 })
+  kiosk_cash.plan(agents, Van { bundles, bundle_value: 1000 })
 }
 
 test "the list shows every agent, and why a minimum fell short" {

@@ -1,7 +1,7 @@
 import random
-import ./drawn_sheets { agents_sheet, names, requests_sheet }
-import ./helpers { day }
-import ./replay { Money }
+import ./src/drawn_sheets { agents_sheet, names, requests_sheet }
+import ./src/helpers { day }
+import ./src/replay { Money }
 
 const agents_header = "agent,cash,balance,minimum\n"
 const requests_header = "agent,date,time,kind,amount\n"
