@@ -28,8 +28,9 @@ prints
 Add `--explain` to list the awards in order. Bad input exits with 2. Lost output exits with 3, as
 when the disk is full or a pipe is closed early.
 
-The two files are CSV, with these headings in any order. Other columns are ignored. Amounts have up
-to two decimal places, and names are matched without regard to case.
+The two files are CSV, with these headings in any order. Other columns are ignored, but no two may
+have the same heading. Amounts have up to two decimal places and no marks between thousands. Names
+are matched without regard to case.
 
 | File | Column | Meaning |
 |-|-|-|

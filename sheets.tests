@@ -111,6 +111,14 @@ test "a missing column is reported on the headings' line" {
   expect read_agents("\n\nagent,cash,balance\n") fails csv.RecordError { line: 3, .. }
 }
 
+test "a repeated heading is refused, even that of a column that's ignored" {
+  repeated = each("cash", "Cash", "note", "Note")
+  expect read_agents("agent,cash,balance,minimum,note,{repeated}") fails csv.ParseError {
+    kind: :duplicate_column,
+    ..,
+  }
+}
+
 test agents_error {
   "Ada,0,0,\nada,0,0,"       => "agent: ada is listed twice, on line 3"
   " ,0,0,"                   => "agent: can't be blank, on line 2"
