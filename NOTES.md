@@ -5,7 +5,8 @@
    bundles may help where one doesn't. Rather than drive that cash home, the plan then tries lots of
    two, of three and so on, and gives the smallest lot that helps to the agent it helps most. A
    single bundle that helps always goes first, as the spec says, even where a lot would gain more
-   for each bundle. So the plan isn't always the best of all possible plans.
+   for each bundle. So the plan isn't always the best of all possible plans: a van of two may prevent
+   one refusal and bring a bundle home, where both together would have prevented five elsewhere.
 2. **Do past days follow on from each other?** Each is taken as a sample of the day after the
    delivery, so each starts afresh from the present cash and balance, with the top-up.
 3. **Should a short history be scaled up?** It isn't. A gain is a count over all the days supplied,
@@ -13,10 +14,20 @@
    everyone, and give a new agent a minimum.
 4. **What is a minimum, and what if it can't be met?** It's a number of bundles to deliver, set for
    each agent. It gives way to what the agent can pay for and to what the van holds. The plan is
-   still made, and says who is short.
+   still made, and says who is short. It's delivered even if the replay shows no gain from it, or
+   more refusals. The alternative is to skip a minimum that does harm.
 5. **Should the `time` column be required?** It isn't, since some records have only their order. So
    times under another heading, such as `hour` or a misspelling, are ignored, and the rows' order
    decides. The command warns of that, but still prints its list and exits with 0.
+6. **Should refused deposits count?** They don't, since the spec counts withdrawals. So a plan may
+   spend an agent's whole balance to prevent one refused withdrawal, at the cost of twenty refused
+   deposits, and the list doesn't show those. It could show them, or leave each agent a reserve.
+7. **Can records carry a transaction id?** Without one, identical rows all count, so exports that
+   overlap count those customers twice. A file that's cut off in its last amount also reads as whole.
+8. **Should looser spellings be accepted?** `9:30`, `Withdrawal` and `1,000` are refused, with the
+   line, though a spreadsheet may save them that way.
+9. **Will a van ever hold millions of bundles?** Planning works a bundle at a time, which suits real
+   bundles. A bundle value of 1, to get exact amounts, could take far longer than README.md's times.
 
 ## Rules that must always hold
 1. The bundles delivered and the bundles kept back add up to the bundles loaded.
@@ -36,7 +47,6 @@
 ## Other rules
 - A van that can't cover the minimums deals one bundle at a time to each agent who is still short.
 - A tie goes to the agent who is listed first, both for a minimum and for a gain.
-- A minimum is delivered even if the replay shows no gain from it, or a loss.
 - Times are cut to the millisecond, so requests within the same one keep the rows' order.
 - Extra zeros after an amount's point are allowed, except that exactly three places are refused,
   since `10.000` may mean ten thousand.

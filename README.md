@@ -46,7 +46,8 @@ Include the requests that were refused, and cover the same period for every agen
 
 A month for 2,000 agents (4.8 million requests) and 20,000 bundles takes about 4 seconds and 860 MB.
 Time grows with the number of agents times the number of bundles. An agent with a refusal that no
-top-up prevents also costs a replay for each bundle in the van that they could pay for.
+top-up prevents also costs a replay for each bundle in the van that they could pay for. If all 2,000
+have one, and can pay for some 4,000 bundles each, it takes about 14 seconds.
 
 ## The library
 
@@ -93,11 +94,14 @@ refusals. The ranges of amounts are checked at run time, where they come in.
 
 - **Reading the sheets:** the CSV, matching each row to its agent, and handing the sorted days to
   the planner. Drawn histories are written out with their rows and columns scrambled, and have to
-  read back the same. Bad sheets are tried by fixed examples.
+  read back the same. Drawn amounts in five regional styles have to be read as meant or refused. A
+  row has to be refused unless exactly one agent has its name. Other bad sheets are tried by fixed
+  examples, as is the warning that there are no times.
 - **The printed list and awards.** On drawn sheets, the command has to print every name and figure
   that a slow, separate model gives. The library's plans are compared with that model too. The
   columns' padding is tried by fixed examples.
 - **The command line and exit codes,** by fixed examples. Lost output is tried on the built program,
   with a full disk, no standard output, and a reader that stops partway.
+- **Use from another project:** a script adds the package to a new one, and plans the sample there.
 - **Size:** the built program plans one uniform district of 900,000 requests. The times and memory
   above were measured by hand.
