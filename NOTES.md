@@ -1,33 +1,7 @@
 # Notes
 
 ## Open questions
-1. **What if no single bundle helps anyone?** A withdrawal can be larger than a bundle, so two
-   bundles may help where one doesn't. Rather than drive that cash home, the plan then tries lots of
-   two, of three and so on, and gives the smallest lot that helps to the agent it helps most. A
-   single bundle that helps always goes first, as the spec says, even where a lot would gain more
-   for each bundle. So the plan isn't always the best of all possible plans: a van of two may prevent
-   one refusal and bring a bundle home, where both together would have prevented five elsewhere.
-2. **Do past days follow on from each other?** Each is taken as a sample of the day after the
-   delivery, so each starts afresh from the present cash and balance, with the top-up.
-3. **Should a short history be scaled up?** It isn't. A gain is a count over all the days supplied,
-   since a day with no requests looks the same as a day with no records. Supply the same period for
-   everyone, and give a new agent a minimum.
-4. **What is a minimum, and what if it can't be met?** It's a number of bundles to deliver, set for
-   each agent. It gives way to what the agent can pay for and to what the van holds. The plan is
-   still made, and says who is short. It's delivered even if the replay shows no gain from it, or
-   more refusals. The alternative is to skip a minimum that does harm.
-5. **Should the `time` column be required?** It isn't, since some records have only their order. So
-   times under another heading, such as `hour` or a misspelling, are ignored, and the rows' order
-   decides. The command warns of that, but still prints its list and exits with 0.
-6. **Should refused deposits count?** They don't, since the spec counts withdrawals. So a plan may
-   spend an agent's whole balance to prevent one refused withdrawal, at the cost of twenty refused
-   deposits, and the list doesn't show those. It could show them, or leave each agent a reserve.
-7. **Can records carry a transaction id?** Without one, identical rows all count, so exports that
-   overlap count those customers twice. A file that's cut off in its last amount also reads as whole.
-8. **Should looser spellings be accepted?** `9:30`, `Withdrawal` and `1,000` are refused, with the
-   line, though a spreadsheet may save them that way.
-9. **Will a van ever hold millions of bundles?** Planning works a bundle at a time, which suits real
-   bundles. A bundle value of 1, to get exact amounts, could take far longer than README.md's times.
+None.
 
 ## Rules that must always hold
 1. The bundles delivered and the bundles kept back add up to the bundles loaded.
@@ -40,14 +14,40 @@
    cash is kept back that would do so for an agent who can pay for it.
 6. A replay takes customers in order, and a kiosk never hands out cash or electronic money that it
    doesn't have.
-7. Every row of requests counts once, for its agent, in the day for its date, in order of time and
-   then of line.
+7. Every request counts once, for its agent, in the day for its date, in order of time and then of
+   line. Rows with the same agent, date and id are one request, in the first row's place. Any other
+   row is a request of its own.
 8. The command prints the plan's own figures, and doesn't exit with 0 if any of them were lost.
+9. The refused deposits shown are exactly those that the replay refuses, without the delivery and
+   with it.
+10. Adding copies of rows that have ids to the end of a sheet never changes the list.
+11. A sheet with no `id` column that was accepted before there were ids still gets the same bundles.
 
 ## Other rules
+- If no single bundle helps anyone, the plan tries lots of two, of three and so on, and gives the
+  smallest lot that helps to the agent it helps most. A single bundle that helps always goes first,
+  even where a lot would gain more for each bundle, so a better plan may exist.
+- Each past day starts afresh from the present cash and balance, with the top-up.
+- A gain is a count of refused withdrawals over all the days supplied. A short history isn't scaled
+  up, and refused deposits never change an award.
+- A minimum is a number of bundles. It gives way to what the agent can pay for and to what the van
+  holds, and the list says who is short. It's delivered even if the replay shows that it does harm.
 - A van that can't cover the minimums deals one bundle at a time to each agent who is still short.
 - A tie goes to the agent who is listed first, both for a minimum and for a gain.
-- Times are cut to the millisecond, so requests within the same one keep the rows' order.
+- The list names each agent whose refused withdrawals and deposits together would rise, even if a
+  minimum is the cause. Equal totals get no line.
+- Planning works a bundle at a time, which suits real bundles. A bundle value of 1, to get exact
+  amounts, may take far longer than README.md's times.
+- The `time` column is optional. Times under another heading are ignored, and the rows' order
+  decides. The command warns of that, prints its list and exits with 0.
+- Times are cut to the millisecond, so requests within the same one keep the rows' order, and rows
+  that share an id agree on the time if they're within the same one.
+- An hour may have one digit, on a clock of 24 hours. That includes the midnight that a spreadsheet
+  may put after a date, as in `2027-01-04 0:00:00`.
+- Ids are compared exactly, once spaces of any kind around them are trimmed.
+- Rows that share an agent, a date and an id, but differ in the value of their time, kind or amount,
+  are refused. The message gives the id, the request's first line and the first line that differs.
+- The count of repeats on standard error is of the rows left out, so three copies are two repeats.
 - Extra zeros after an amount's point are allowed, except that exactly three places are refused,
-  since `10.000` may mean ten thousand.
+  since `10.000` may mean ten thousand. `1,500` is refused, since its comma may be a decimal mark.
 - A library caller's agents may share a name, but a row of requests for that name is refused.
