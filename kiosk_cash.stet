@@ -7,6 +7,8 @@ import ./src/lots { nothing_helps }
 import ./src/minimums { deal, is_even }
 import ./src/replay
 
+pub type Refused = replay.Refused
+
 pub type Agent = replay.Agent
 pub type Day = replay.Day
 pub type Request = replay.Request
@@ -25,8 +27,10 @@ pub data Delivery {
   cash: Money,       // the bundles' value, which the agent pays from their balance
   for_minimum: Int,  // how many of the bundles go toward the minimum
   shortfall: Shortfall,
-  refused_before: Int,  // withdrawals refused in the replay, without this delivery
-  refused_after: Int,   // and with it
+  refused_before: Int,           // withdrawals refused in the replay, without this delivery
+  refused_after: Int,            // and with it
+  deposits_refused_before: Int,  // deposits refused in the same two replays
+  deposits_refused_after: Int,
 }
 
 // The bundles of a minimum that aren't delivered, by cause.
@@ -108,6 +112,8 @@ fn due(agent: Agent, bundle: BundleValue) -> Int {
 fn delivery_for(agent: Agent, bundle: BundleValue, bundles: Int, for_minimum: Int) -> Delivery {
   require 0 <= for_minimum <= bundles <= agent.affordable(bundle)
 
+  before = agent.replay(bundle, 0)
+  after = agent.replay(bundle, bundles)
   Delivery {
     agent: agent.name,
     bundles,
@@ -117,8 +123,10 @@ fn delivery_for(agent: Agent, bundle: BundleValue, bundles: Int, for_minimum: In
       cannot_pay: agent.minimum - due(agent, bundle),
       van_empty: due(agent, bundle) - for_minimum,
     },
-    refused_before: agent.replay(bundle, 0),
-    refused_after: agent.replay(bundle, bundles),
+    refused_before: before.withdrawals,
+    refused_after: after.withdrawals,
+    deposits_refused_before: before.deposits,
+    deposits_refused_after: after.deposits,
   }
 }
 
@@ -133,6 +141,8 @@ spec fn describes(delivery: Delivery, agent: Agent, bundle: BundleValue) -> Bool
     and delivery.for_minimum + cannot_pay + van_empty == agent.minimum
     and delivery.refused_before == agent.refusals(bundle, 0)
     and delivery.refused_after == agent.refusals(bundle, delivery.bundles)
+    and delivery.deposits_refused_before == agent.deposit_refusals(bundle, 0)
+    and delivery.deposits_refused_after == agent.deposit_refusals(bundle, delivery.bundles)
 }
 
 spec fn Plan.minimums(self) -> [Int] { @deliveries.map(delivery => delivery.for_minimum) }

@@ -33,6 +33,8 @@ test "a delivery says how much of a minimum is missing, and why" {
       shortfall: Shortfall { cannot_pay: 4, van_empty: 1 },
       refused_before: 3,
       refused_after: 1,
+      deposits_refused_before: 0,
+      deposits_refused_after: 0,
     },
   ]
 }
@@ -44,6 +46,18 @@ test "a minimum that can't be paid for goes to others" {
 test "a minimum is delivered even if its replay is worse" {
   made = plan([kiosk(50, 100, [-150, -10, -10], minimum: 1)], Van { bundles: 1, bundle_value: 100 })
   expect made.deliveries[0] is Delivery { bundles: 1, refused_before: 1, refused_after: 2, .. }
+}
+
+test "a delivery counts the deposits that it costs, but they don't change the award" {
+  made = plan([kiosk(0, 100, [-1, 40, 40])], Van { bundles: 1, bundle_value: 100 })
+  expect made.deliveries[0] is Delivery {
+    bundles: 1,
+    refused_before: 1,
+    refused_after: 0,
+    deposits_refused_before: 0,
+    deposits_refused_after: 2,
+    ..,
+  }
 }
 
 test "an empty van, or no agents" {
@@ -60,6 +74,8 @@ fn expected_delivery(agent: ModelAgent, unit: Int) -> Delivery {
     shortfall: Shortfall { cannot_pay: agent.cannot_pay(), van_empty: agent.van_empty() },
     refused_before: agent.refused_before(),
     refused_after: agent.refused_with(0),
+    deposits_refused_before: agent.deposits_before(),
+    deposits_refused_after: agent.deposits_after(),
   }
 }
 

@@ -10,11 +10,11 @@ pub fn smallest_helpful(agent: Agent, bundle: BundleValue, held: Int, left: Int)
   require 0 <= held <= agent.affordable(bundle)
   claim is_smallest_helpful(result, agent, bundle, held, left)
 
-  refused = agent.replay(bundle, held)
+  refused = agent.replay(bundle, held).withdrawals
   if refused == 0 { return none }
 
   for bundles in 1..=min(left, agent.affordable(bundle) - held) {
-    prevented = refused - agent.replay(bundle, held + bundles)
+    prevented = refused - agent.replay(bundle, held + bundles).withdrawals
     if prevented > 0 { return Lot { bundles, gain: prevented } }
   }
 

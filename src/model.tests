@@ -21,15 +21,16 @@ pub const model_bundle = 10
 
 fn ModelAgent.can_buy(self, more: Int) -> Bool { (@bundles + more) * model_bundle <= @balance }
 
-pub fn ModelAgent.refused_with(self, more: Int) -> Int {
+// The requests that are turned away with `more` bundles than the agent has.
+fn ModelAgent.turned_away(self, more: Int) -> List<Int> {
   top_up = (@bundles + more) * model_bundle
-  var refused = 0
+  var refused = List<Int>()
   for requests in @days {
     var cash = @cash + top_up, balance = @balance - top_up
     for change in requests {
-      if cash + change < 0 {
-        refused += 1
-      } else if balance - change >= 0 {
+      if cash + change < 0 or balance - change < 0 {
+        refused.push(change)
+      } else {
         cash += change
         balance -= change
       }
@@ -39,7 +40,10 @@ pub fn ModelAgent.refused_with(self, more: Int) -> Int {
   refused
 }
 
+pub fn ModelAgent.refused_with(self, more: Int) -> Int { @turned_away(more).count(x => x < 0) }
 pub fn ModelAgent.refused_before(self) -> Int { @refused_with(-@bundles) }
+pub fn ModelAgent.deposits_before(self) -> Int { @turned_away(-@bundles).count(x => x > 0) }
+pub fn ModelAgent.deposits_after(self) -> Int { @turned_away(0).count(x => x > 0) }
 
 // How many of the minimum's bundles are beyond the balance.
 pub fn ModelAgent.cannot_pay(self) -> Int {

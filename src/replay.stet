@@ -20,6 +20,9 @@ pub data Agent {
   days: List<Day> = [],
 }
 
+// The customers that a replay turns away.
+pub data Refused { withdrawals: Int, deposits: Int }
+
 // The most bundles that the agent's balance can pay for.
 pub fn Agent.affordable(self, bundle: BundleValue) -> Int {
   claim result >= 0
@@ -28,35 +31,38 @@ pub fn Agent.affordable(self, bundle: BundleValue) -> Int {
   @balance.units / bundle.units
 }
 
-// How many withdrawals the agent would refuse if they bought `bundles` and then had each past day
+// How many requests the agent would refuse if they bought `bundles` and then had each past day
 // over again. Every day starts from the same till.
 //
 // More cash can mean more refusals, since it may let one large withdrawal empty the till.
-pub fn Agent.replay(self, bundle: BundleValue, bundles: Int) -> Int {
+pub fn Agent.replay(self, bundle: BundleValue, bundles: Int) -> Refused {
   require 0 <= bundles <= @affordable(bundle)
-  claim result == @refusals(bundle, bundles)
+  claim result.withdrawals == @refusals(bundle, bundles)
+  claim result.deposits == @deposit_refusals(bundle, bundles)
 
   top_up = bundle * bundles
-  var refused = 0
+  var withdrawals = 0, deposits = 0
   for day in @days {
     that_day = replay_day(@cash + top_up, @balance - top_up, day)
-    refused = refused.checked_add(that_day) else too_many_refusals()
+    withdrawals = withdrawals.checked_add(that_day.withdrawals) else too_many_refusals()
+    deposits = deposits.checked_add(that_day.deposits) else too_many_refusals()
   }
 
-  refused
+  Refused { withdrawals, deposits }
 }
 
 // No memory could hold that many requests, but the prover doesn't know that. This has a name so
 // that a claim can allow this one panic and no other.
-pub fn too_many_refusals() -> never { panic("an agent has 2^63 or more refused withdrawals") }
+pub fn too_many_refusals() -> never { panic("an agent has 2^63 or more refused requests") }
 
-// Returns the number of refused withdrawals. A request is served in full or not at all.
-fn replay_day(opening_cash: Money, opening_balance: Money, day: [Request]) -> Int {
+// A request is served in full or not at all.
+fn replay_day(opening_cash: Money, opening_balance: Money, day: [Request]) -> Refused {
   require opening_cash >= 0 and opening_balance >= 0
   spec funds = opening_cash.units + opening_balance.units
-  claim result == refused_in(opening_cash.units, funds, day)
+  claim result.withdrawals == refused_in(opening_cash.units, funds, day)
+  claim result.deposits == deposits_refused_in(opening_cash.units, funds, day)
 
-  var cash = opening_cash, balance = opening_balance, refused = 0
+  var cash = opening_cash, balance = opening_balance, withdrawals = 0, deposits = 0
   for at, request in day {
     invariant cash >= 0 and balance >= 0 and cash.units + balance.units == funds
     invariant cash.units == cash_after(opening_cash.units, funds, day[..at])
@@ -64,21 +70,29 @@ fn replay_day(opening_cash: Money, opening_balance: Money, day: [Request]) -> In
     amount = request.amount
     match request.kind {
       :withdrawal if amount <= cash => (cash, balance) = (cash - amount, balance + amount)
-      :withdrawal => refused += 1
+      :withdrawal => withdrawals += 1
       :deposit if amount <= balance => (cash, balance) = (cash + amount, balance - amount)
-      :deposit => {}
+      :deposit => deposits += 1
     }
   }
 
-  refused
+  Refused { withdrawals, deposits }
 }
 
-// What `replay` returns, for claims. Amounts here are in hundredths.
+// The withdrawals that `replay` refuses, for claims. Amounts here are in hundredths.
 pub spec fn Agent.refusals(self, bundle: BundleValue, bundles: Int) -> Int {
   claim result >= 0
 
   opening = @cash.units + bundles * bundle.units
   @days.sum(day => refused_in(opening, @cash.units + @balance.units, day))
+}
+
+// The deposits that it refuses.
+pub spec fn Agent.deposit_refusals(self, bundle: BundleValue, bundles: Int) -> Int {
+  claim result >= 0
+
+  opening = @cash.units + bundles * bundle.units
+  @days.sum(day => deposits_refused_in(opening, @cash.units + @balance.units, day))
 }
 
 // A withdrawal is refused if it's for more than the cash that the earlier customers left.
@@ -89,6 +103,17 @@ spec fn refused_in(opening: Int, funds: Int, day: [Request]) -> Int {
   earlier = day[..day.size - 1]
   is_refused = last.kind is :withdrawal and last.amount.units > cash_after(opening, funds, earlier)
   refused_in(opening, funds, earlier) + if is_refused { 1 } else { 0 }
+}
+
+// A deposit is refused if it's for more than the balance, which is the funds that aren't in cash.
+spec fn deposits_refused_in(opening: Int, funds: Int, day: [Request]) -> Int {
+  claim 0 <= result <= day.size
+
+  last = day.last() else return 0
+  earlier = day[..day.size - 1]
+  balance = funds - cash_after(opening, funds, earlier)
+  is_refused = last.kind is :deposit and last.amount.units > balance
+  deposits_refused_in(opening, funds, earlier) + if is_refused { 1 } else { 0 }
 }
 
 // Serving a customer only swaps cash for electronic money, so the cash stays between nothing and
