@@ -15,15 +15,21 @@ no single bundle helps anyone, two or more may go together. [NOTES.md](NOTES.md)
 
 prints
 
-    Agent         Bundles       Cash  Refused before  After  Minimum
-    Market Gate         2  20,000.00               6      0
-    Bus Stage           1  10,000.00               4      1
-    Cattle Yard         2  20,000.00               1      0
-    School Road         0       0.00               0      0
-    Hill Village        1  10,000.00               1      0  2, 1 short (can't pay)
+    Agent         Bundles       Cash  Withdrawals refused  After  Deposits refused  After  Minimum
+    Market Gate         2  20,000.00                    6      0                 0      0
+    Bus Stage           1  10,000.00                    4      1                 0      0
+    Cattle Yard         2  20,000.00                    1      0                 0      0
+    School Road         0       0.00                    0      0                 0      0
+    Hill Village        1  10,000.00                    1      0                 0      0  2, 1 short (can't pay)
 
     Bundles: 6 delivered, 1 kept back.
     Withdrawals refused in the replay: 12 before, 1 after.
+    Deposits refused in the replay: 0 before, 0 after.
+
+Each count is given without the delivery, and then after it. Only refused withdrawals decide the
+awards, so a delivery can cost more deposits than it saves withdrawals. Each agent whose two counts
+together would rise gets a line below the totals, such as
+`Ada would refuse more customers in all: 1 before, 3 after.`
 
 Add `--explain` to list the awards in order. Bad input exits with 2. Lost output exits with 3, as
 when the disk is full or a pipe is closed early.

@@ -7,8 +7,6 @@ import ./src/lots { nothing_helps }
 import ./src/minimums { deal, is_even }
 import ./src/replay
 
-pub type Refused = replay.Refused
-
 pub type Agent = replay.Agent
 pub type Day = replay.Day
 pub type Request = replay.Request
@@ -16,6 +14,7 @@ pub type Kind = replay.Kind
 pub type Money = replay.Money
 pub type Amount = replay.Amount
 pub type BundleValue = replay.BundleValue
+pub type Refused = replay.Refused
 pub type Award = awards.Award
 pub type Lot = lots.Lot
 

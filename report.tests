@@ -9,12 +9,13 @@ fn planned(agents: [Agent], bundles: Size) -> Plan {
 test "the list shows every agent, and why a minimum fell short" {
   made = planned([kiosk(0, 3000, [-900], minimum: 7), kiosk(0, 3000, [-1, -1])], 2)
   expect delivery_list(made) == """
-    Agent  Bundles      Cash  Refused before  After  Minimum
-    kiosk        2  2,000.00               1      0  7, 4 short (can't pay), 1 short (van empty)
-    kiosk        0      0.00               2      2
+    Agent  Bundles      Cash  Withdrawals refused  After  Deposits refused  After  Minimum
+    kiosk        2  2,000.00                    1      0                 0      0  7, 4 short (can't pay), 1 short (van empty)
+    kiosk        0      0.00                    2      2                 0      0
 
     Bundles: 2 delivered, 0 kept back.
     Withdrawals refused in the replay: 3 before, 2 after.
+    Deposits refused in the replay: 0 before, 0 after.
 
     """
   expect explanation(made) == "Nothing was awarded beyond the minimums.\n"
@@ -23,13 +24,26 @@ test "the list shows every agent, and why a minimum fell short" {
 // Drawn agents seldom have a minimum that does harm.
 test "the list doesn't hide that a minimum leaves more refusals" {
   expect delivery_list(planned([kiosk(500, 1000, [-1500, -10, -10], minimum: 1)], 1)) == """
-    Agent  Bundles      Cash  Refused before  After  Minimum
-    kiosk        1  1,000.00               1      2  1
+    Agent  Bundles      Cash  Withdrawals refused  After  Deposits refused  After  Minimum
+    kiosk        1  1,000.00                    1      2                 0      0  1
 
     Bundles: 1 delivered, 0 kept back.
     Withdrawals refused in the replay: 1 before, 2 after.
+    Deposits refused in the replay: 0 before, 0 after.
+    kiosk would refuse more customers in all: 1 before, 2 after.
 
     """
+}
+
+test "those who would refuse more in all are named in the list's order, and nobody else" {
+  zoe = Agent { ..kiosk(0, 1000, [-1, 5, 5]), name: "Zoe" }
+  even = Agent { ..kiosk(0, 1000, [-1, 5]), name: "Even" }
+  ada = Agent { ..kiosk(0, 1000, [-1, -1, 5, 5, 5, 5, 2000]), name: "Ada" }
+  expect delivery_list(planned([zoe, even, ada], 3)).lines()[7..] == [
+    "Deposits refused in the replay: 1 before, 8 after.",
+    "Zoe would refuse more customers in all: 1 before, 2 after.",
+    "Ada would refuse more customers in all: 3 before, 5 after.",
+  ]
 }
 
 test "the explanation lists the awards in order" {
@@ -46,4 +60,10 @@ test "the explanation lists the awards in order" {
 test "a name can't add a line to the list" {
   made = planned([Agent { name: "Ada\nBo  9", cash: 0, balance: 0 }], 1)
   expect not delivery_list(made).contains("\nBo")
+}
+
+test "a name can't add a line below the totals" {
+  list = delivery_list(planned([Agent { ..kiosk(0, 1000, [-1, 5, 5]), name: "Ada\nBo" }], 1))
+  expect list.lines().last()
+    == "Ada\u{fffd}Bo would refuse more customers in all: 1 before, 2 after."
 }

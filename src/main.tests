@@ -99,19 +99,31 @@ fn money_text(hundredths: Int) -> Text {
 fn expected_row(agent: ModelAgent, unit: Int) -> Text {
   cash = money_text(agent.bundles * model_bundle * unit)
   var row = "{agent.name}|{agent.bundles}|{cash}|{agent.refused_before()}|{agent.refused_with(0)}"
+  row.add("|{agent.deposits_before()}|{agent.deposits_after()}")
   if agent.minimum > 0 { row.add("|{agent.minimum}") }
   if agent.cannot_pay() > 0 { row.add(", {agent.cannot_pay()} short (can't pay)") }
   if agent.van_empty() > 0 { row.add(", {agent.van_empty()} short (van empty)") }
   row + "\n"
 }
 
+fn expected_harm(agent: ModelAgent) -> Text {
+  before = agent.turned_away(-agent.bundles).size
+  after = agent.turned_away(0).size
+  line = "{agent.name} would refuse more customers in all: {before} before, {after} after.\n"
+  if after > before { line } else { "" }
+}
+
 fn expected_list(model: ModelPlan, loaded: Int, unit: Int) -> Text {
   before = model.agents.sum(agent => agent.refused_before())
   after = model.agents.sum(agent => agent.refused_with(0))
-  "Agent|Bundles|Cash|Refused before|After|Minimum\n"
+  deposits_before = model.agents.sum(agent => agent.deposits_before())
+  deposits_after = model.agents.sum(agent => agent.deposits_after())
+  "Agent|Bundles|Cash|Withdrawals refused|After|Deposits refused|After|Minimum\n"
     + model.agents.map(agent => expected_row(agent, unit)).join("")
     + "\nBundles: {loaded - model.kept_back} delivered, {model.kept_back} kept back.\n"
     + "Withdrawals refused in the replay: {before} before, {after} after.\n"
+    + "Deposits refused in the replay: {deposits_before} before, {deposits_after} after.\n"
+    + model.agents.map(expected_harm).join("")
 }
 
 fn expected_awards(model: ModelPlan) -> Text {
@@ -165,7 +177,7 @@ test "an amount is read as it was meant, or else refused" (seed: u64) with scena
   places = rng.below(5)
 
   // This plan changes if any one of the four amounts is read as less than the others.
-  expected = "Ada|1|{money_text(hundredths)}|1|0"
+  expected = "Ada|1|{money_text(hundredths)}|1|0|0|0"
   scenarios.run(main, autostart: false, () => {
     for (thousands, point) in [("", "."), (",", "."), (".", ","), (" ", ","), ("'", ".")] {
       for tried in 0..4 {
@@ -216,5 +228,73 @@ test "whatever their heading, times are used or the command says that they weren
     ran = run_with_times_under(heading)
     expect ran.exit_code == 0
     expect ran.stderr == if ran.stdout.contains("1 delivered") { "" } else { no_times_warning }
+  })
+}
+
+fn run_on(agents: Str, requests: Str, options: Str) -> CommandResult {
+  write_file("agents", "agent,cash,balance,minimum\n" + agents)
+  write_file("requests", requests)
+  run_command("agents requests {options}")
+}
+
+test "the list shows the deposits that a delivery costs" with scenarios {
+  agents = "Ada,0,10000,\nBo,0,10000,\nCy,0,500,"
+  requests = """
+    agent,date,time,kind,amount
+    Ada,2027-01-04,09:00,withdrawal,500
+    Ada,2027-01-05,09:10,deposit,400
+    Ada,2027-01-05,09:20,deposit,400
+    Ada,2027-01-05,09:30,deposit,400
+    Bo,2027-01-04,09:00,withdrawal,500
+    Bo,2027-01-05,09:10,deposit,400
+    Cy,2027-01-05,09:10,deposit,500
+    Cy,2027-01-05,09:20,deposit,0.01
+    """
+  list = """
+    Agent  Bundles       Cash  Withdrawals refused  After  Deposits refused  After  Minimum
+    Ada          1  10,000.00                    1      0                 0      3
+    Bo           1  10,000.00                    1      0                 0      1
+    Cy           0       0.00                    0      0                 1      1
+
+    Bundles: 2 delivered, 1 kept back.
+    Withdrawals refused in the replay: 2 before, 0 after.
+    Deposits refused in the replay: 1 before, 5 after.
+    Ada would refuse more customers in all: 1 before, 3 after.
+
+    Award  Agent  Bundles  Refusals prevented
+        1  Ada          1                   1
+        2  Bo           1                   1
+
+    """
+  scenarios.run(main, autostart: false, () => {
+    expect run_on(agents, requests, "--bundles 3 --bundle-value 10000 --explain")
+      == CommandResult { stdout: list }
+  })
+}
+
+test "a minimum that does harm is named, and one that saves a deposit isn't" with scenarios {
+  agents = "Hill Village,300,2000,1\nSchool Road,500,1000,1"
+  requests = """
+    agent,date,time,kind,amount
+    Hill Village,2027-01-04,08:00,withdrawal,1300
+    Hill Village,2027-01-04,09:00,withdrawal,100
+    Hill Village,2027-01-04,10:00,withdrawal,100
+    School Road,2027-01-04,08:00,withdrawal,1500
+    School Road,2027-01-04,09:00,deposit,1200
+    """
+  list = """
+    Agent         Bundles      Cash  Withdrawals refused  After  Deposits refused  After  Minimum
+    Hill Village        1  1,000.00                    1      2                 0      0  1
+    School Road         1  1,000.00                    1      0                 1      0  1
+
+    Bundles: 2 delivered, 0 kept back.
+    Withdrawals refused in the replay: 2 before, 2 after.
+    Deposits refused in the replay: 1 before, 0 after.
+    Hill Village would refuse more customers in all: 1 before, 2 after.
+
+    """
+  scenarios.run(main, autostart: false, () => {
+    expect run_on(agents, requests, "--bundles 2 --bundle-value 1000")
+      == CommandResult { stdout: list }
   })
 }

@@ -22,7 +22,7 @@ pub const model_bundle = 10
 fn ModelAgent.can_buy(self, more: Int) -> Bool { (@bundles + more) * model_bundle <= @balance }
 
 // The requests that are turned away with `more` bundles than the agent has.
-fn ModelAgent.turned_away(self, more: Int) -> List<Int> {
+pub fn ModelAgent.turned_away(self, more: Int) -> List<Int> {
   top_up = (@bundles + more) * model_bundle
   var refused = List<Int>()
   for requests in @days {

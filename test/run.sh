@@ -17,8 +17,9 @@ awk 'BEGIN {
 }' > requests.csv
 
 "$PROGRAM" agents.csv requests.csv --bundles 5000 --bundle-value 1000 > list
-tail -n 2 list > totals
+tail -n 3 list > totals
 diff - totals <<END
 Bundles: 3100 delivered, 1900 kept back.
 Withdrawals refused in the replay: 900000 before, 0 after.
+Deposits refused in the replay: 0 before, 0 after.
 END
