@@ -45,8 +45,8 @@ are matched without regard to case.
 | | `minimum` | bundles to deliver whatever the replay shows, or empty for none |
 | requests | `agent` | a name from the first file |
 | | `date` | such as `2027-01-04` |
-| | `time` | such as `09:30`. At equal times the rows' order decides. It does without this column too, with a warning |
-| | `kind`, `amount` | `withdrawal` or `deposit`, and how much |
+| | `time` | such as `09:30`, `9:30` or `21:30:15`, on a clock of 24 hours. At equal times the rows' order decides. It does without this column too, with a warning |
+| | `kind`, `amount` | `withdrawal` or `deposit`, in any mix of capitals, and how much |
 
 Include the requests that were refused, and cover the same period for every agent.
 

@@ -5,8 +5,8 @@ pub module
 import csv
 import time
 import unicode
-import ./kiosk_cash { Agent, Day, Kind, Request }
-import ./src/written { WrittenAmount }
+import ./kiosk_cash { Agent, Day, Request }
+import ./src/written { WrittenAmount, WrittenDate, WrittenKind, WrittenTime }
 
 // The minimum's column is required even if it's empty, so that a misspelled heading can't quietly
 // cost the villages their cash.
@@ -14,9 +14,9 @@ data AgentRow { agent: Name, cash: WrittenAmount, balance: WrittenAmount, minimu
 
 data RequestRow {
   agent: Name,
-  date: time.Date,
-  time: time.TimeOfDay = midnight,
-  kind: Kind,
+  date: WrittenDate,
+  time: WrittenTime = WrittenTime { value: midnight },
+  kind: WrittenKind,
   amount: WrittenAmount,
 }
 
@@ -71,8 +71,8 @@ pub fn with_history(agents: [Agent], sheet: Str) -> List<Agent>
     matches = positions.get(unicode.name_key(row.agent))
       else fail NameError { line, name: row.agent, problem: :unknown }
     [position] = matches else fail NameError { line, name: row.agent, problem: :ambiguous }
-    request = Request { kind: row.kind, amount: row.amount.value }
-    visits[position].push(Visit { date: row.date, time: row.time, request })
+    request = Request { kind: row.kind.value, amount: row.amount.value }
+    visits[position].push(Visit { date: row.date.value, time: row.time.value, request })
   })
 
   List.filled_by(agents.size, i => Agent { ..agents[i], days: days_of(visits[i]) })

@@ -39,6 +39,16 @@ test "requests are grouped by agent and date, in order of time and then of line"
   expect histories(requests_header + rows) == [[day([2, -1, -3]), day([-4])], [day([9])]]
 }
 
+test "9:30 comes before 10:00, and ties with 09:30" {
+  rows = """
+    Bo,2027-01-04,10:00,deposit,4
+    Bo,2027-01-04,09:30,deposit,1
+    Bo,2027-01-04,9:30,deposit,2
+    Bo,2027-01-04,09:30,deposit,3
+    """
+  expect histories(requests_header + rows) == [[], [day([1, 2, 3, 4])]]
+}
+
 test "without a time column, a day's requests keep the sheet's order" {
   sheet = "agent,date,kind,amount\nBo,2027-01-04,deposit,2\nBo,2027-01-04,withdrawal,1\n"
   expect histories(sheet) == [[], [day([2, -1])]]
@@ -122,9 +132,9 @@ test "a repeated heading is refused, even that of a column that's ignored" {
 test agents_error {
   "Ada,0,0,\nada,0,0,"       => "agent: ada is listed twice, on line 3"
   " ,0,0,"                   => "agent: can't be blank, on line 2"
-  "Ada,-1,0,"                => "cash: must be 0 to 10000000000000000, with at most 2 decimal places, on line 2"
-  "Ada,0,0.001,"             => "balance: must be 0 to 10000000000000000, with at most 2 decimal places, on line 2"
-  "Ada,0,10000000000000001," => "balance: must be 0 to 10000000000000000, with at most 2 decimal places, on line 2"
+  "Ada,-1,0,"                => "cash: must be 0 to 10000000000000000, with at most 2 decimal places and no marks between thousands, on line 2"
+  "Ada,0,0.001,"             => "balance: must be 0 to 10000000000000000, with at most 2 decimal places and no marks between thousands, on line 2"
+  "Ada,0,10000000000000001," => "balance: must be 0 to 10000000000000000, with at most 2 decimal places and no marks between thousands, on line 2"
   "Ada,0,0,-1"               => "minimum: must be at least 0, and not too large, on line 2"
   "Ada,0"                    => "a row has a different number of cells than the header, on line 2"
 }
@@ -133,6 +143,6 @@ test requests_error {
   "Cy,2027-01-04,09:00,deposit,1"  => "agent: Cy isn't in the list of agents, on line 2"
   "Bo,2027-02-30,09:00,deposit,1"  => "date: must be a date, such as 2026-01-02, on line 2"
   "Bo,2027-01-04,,deposit,1"       => "time: must be a time of day, such as 09:30, on line 2"
-  "Bo,2027-01-04,09:00,deposit,-1" => "amount: must be 0 to 10000000000000000, with at most 2 decimal places, on line 2"
+  "Bo,2027-01-04,09:00,deposit,-1" => "amount: must be 0 to 10000000000000000, with at most 2 decimal places and no marks between thousands, on line 2"
   "Bo,2027-01-04,09:00,loan,1"     => "kind: must be one of the allowed values (withdrawal, deposit), on line 2"
 }

@@ -13,8 +13,8 @@ const dates: List<Text> = [
 ]
 
 const times: List<Text> = [
-  "00:00", "00:00:00.001", "00:59", "09:05", "09:05:09", "09:05:10", "09:30", "12:00", "21:05",
-  "23:59:59.999",
+  "00:00", "00:00:00.001", "00:59", "09:05", "09:05:09", "09:05:10", "09:30", "10:00", "12:00",
+  "21:05", "23:59:59.999",
 ]
 
 pub fn agents_sheet(edit rng: Rng, agents: [Agent]) -> Text {
@@ -41,7 +41,7 @@ pub fn requests_sheet(edit rng: Rng, agents: [Agent]) -> Text {
         share = rng.between(0, (day.size - start + 1) / 2)
         end = if tie == tie_count - 1 { day.size } else { start + share }
         ties.push(day[start..end].map(request => {
-          request_row(respelled(edit rng, agent.name), their_dates[index], request, time)
+          request_row(edit rng, agent.name, their_dates[index], request, time)
         }))
 
         start = end
@@ -53,8 +53,19 @@ pub fn requests_sheet(edit rng: Rng, agents: [Agent]) -> Text {
   sheet_of(edit rng, headings[..if has_times { 5 } else { 4 }], interleaved(edit rng, ties))
 }
 
-fn request_row(name: Str, date: Str, request: Request, time: Str) -> List<Text> {
-  [name, date, request.kind.name, "{request.amount}", time]
+fn request_row(edit rng: Rng, name: Str, date: Str, request: Request, time: Str) -> List<Text> {
+  kind = in_any_case(edit rng, request.kind.name)
+  clock = if rng.chance(0.5) { time.trim_prefix("0") } else { time }
+  [respelled(edit rng, name), date, kind, "{request.amount}", clock]
+}
+
+fn in_any_case(edit rng: Rng, word: Str) -> Text {
+  var mixed = ""
+  for letter in word.chars {
+    mixed.add(if rng.chance(0.3) { "{letter}".upper_ascii() } else { "{letter}" })
+  }
+
+  mixed
 }
 
 fn respelled(edit rng: Rng, name: Str) -> Text {

@@ -58,6 +58,7 @@ test "an impossible van is refused" with scenarios {
     ("--bundles 1 --bundle-value 0", "--bundle-value"),
     ("--bundles 1 --bundle-value -5", "--bundle-value"),
     ("--bundles 1", "--bundle-value"),
+    ("--bundles 1 --bundle-value 1,500", "no marks between thousands"),
   )
 
   with_sample(() => {
@@ -296,5 +297,44 @@ test "a minimum that does harm is named, and one that saves a deposit isn't" wit
   scenarios.run(main, autostart: false, () => {
     expect run_on(agents, requests, "--bundles 2 --bundle-value 1000")
       == CommandResult { stdout: list }
+  })
+}
+
+test "kinds may have capitals, and hours one digit" with scenarios {
+  agents = "Ada,0,5000,"
+  requests = """
+    agent,date,time,kind,amount
+    Ada,2027-01-04,10:00,DEPOSIT,900
+    Ada,2027-01-04,9:30,Withdrawal,400
+    Ada,2027-01-04,9:59:59,withdrawal,500
+    """
+  list = """
+    Agent  Bundles      Cash  Withdrawals refused  After  Deposits refused  After  Minimum
+    Ada          1  1,000.00                    2      0                 0      0
+
+    Bundles: 1 delivered, 1 kept back.
+    Withdrawals refused in the replay: 2 before, 0 after.
+    Deposits refused in the replay: 0 before, 0 after.
+
+    """
+  scenarios.run(main, autostart: false, () => {
+    expect run_on(agents, requests, "--bundles 2 --bundle-value 1000")
+      == CommandResult { stdout: list }
+  })
+}
+
+test "a time with PM, or an amount with a comma, is refused with the reason" with scenarios {
+  (cells, reason) = each(
+    ("1:30 PM,withdrawal,400", "time: must be a time of day, such as 09:30"),
+    (
+      "09:30,withdrawal,\"1,500\"",
+      "amount: must be 0 to 10000000000000000, with at most 2 decimal places and no marks between thousands",
+    ),
+  )
+
+  requests = "agent,date,time,kind,amount\nAda,2027-01-04,{cells}\n"
+  scenarios.run(main, autostart: false, () => {
+    expect run_on("Ada,0,5000,", requests, "--bundles 1 --bundle-value 1000")
+      == refusal("requests: {reason}, on line 2")
   })
 }

@@ -1,5 +1,7 @@
-// Amounts as people write them, in a sheet or on the command line.
-import ./replay { Amount, Money }
+// Values as people write them, in a sheet or on the command line.
+import scalars
+import time
+import ./replay { Amount, Kind, Money }
 
 pub data WrittenAmount { value: Amount }
 
@@ -8,7 +10,8 @@ pub WrittenAmount is Shown {
 }
 
 pub WrittenAmount is FromText {
-  misfit = "must be 0 to 10000000000000000, with at most 2 decimal places"
+  misfit =
+    "must be 0 to 10000000000000000, with at most 2 decimal places and no marks between thousands"
 
   fn read(text: Str) -> WrittenAmount? {
     // In many countries 10.000 is ten thousand, but `Money.read` would take it for ten.
@@ -17,5 +20,50 @@ pub WrittenAmount is FromText {
     // A spreadsheet that writes 1.23E+11 has dropped the other digits.
     if text.has('e') or text.has('E') { return none }
     WrittenAmount { value: try Amount.of(try Money.read(text)) }
+  }
+}
+
+pub data WrittenKind { value: Kind }
+
+pub WrittenKind is Shown {
+  fn text(self) -> Text { @value.name }
+}
+
+pub WrittenKind is FromText {
+  misfit = "must be one of the allowed values (withdrawal, deposit)"
+
+  fn read(text: Str) -> WrittenKind? {
+    WrittenKind { value: try Kind.all.first_where(kind => kind.name.equals_no_case_ascii(text)) }
+  }
+}
+
+pub data WrittenTime { value: time.TimeOfDay }
+
+pub WrittenTime is Shown {
+  fn text(self) -> Text { @value.text() }
+}
+
+pub WrittenTime is FromText {
+  misfit = "must be a time of day, such as 09:30"
+
+  fn read(text: Str) -> WrittenTime? {
+    value = time.TimeOfDay.parse(text) else time.TimeOfDay.parse("0{text}")
+    WrittenTime { value: try value }
+  }
+}
+
+pub data WrittenDate { value: time.Date }
+
+pub WrittenDate is Shown {
+  fn text(self) -> Text { @value.text() }
+}
+
+pub WrittenDate is FromText {
+  misfit = "must be a date, such as 2026-01-02"
+
+  // A spreadsheet may put midnight after a date, and that hour too may have one digit.
+  fn read(text: Str) -> WrittenDate? {
+    value = scalars.date(text) else scalars.date(text.replace("0:00:00", "00:00:00"))
+    WrittenDate { value: try value }
   }
 }

@@ -13,3 +13,40 @@ test hundredths {
   "10000000000000000.01" => none
   ""                     => none
 }
+
+fn kind_of(text: Str) -> Kind? { WrittenKind.read(text)?.value }
+
+test kind_of {
+  "withdrawal" => :withdrawal
+  "Withdrawal" => :withdrawal
+  "DEPOSIT"    => :deposit
+  "dEpOsIt"    => :deposit
+  "deposits"   => none
+  ""           => none
+}
+
+fn ms_of(text: Str) -> Int? { WrittenTime.read(text)?.value.ms_since_midnight() }
+
+test "every hour of the day is read, with or without a leading zero" {
+  hour = each(0..24)
+  (rest, ms) = each((":00", 0), (":30", 1_800_000), (":30:15", 1_815_000), (":00:01.25", 1250))
+  expect ms_of("{hour}{rest}") == hour * 3_600_000 + ms
+  expect ms_of("{hour.zero_pad(2)}{rest}") == hour * 3_600_000 + ms
+}
+
+test "only the hour may be short, and the clock has 24 hours" {
+  expect ms_of(each("1:30 PM", "9:30am", "24:00", "9:5", "9:30:5", "9", ":30", "009:30", ""))
+    is none
+}
+
+fn date_of(text: Str) -> Text? { WrittenDate.read(text)?.text() }
+
+test date_of {
+  "2027-01-10"             => "2027-01-10"
+  "2027-01-10 00:00:00"    => "2027-01-10"
+  "2027-01-10 0:00:00"     => "2027-01-10"
+  "2027-01-10T0:00:00.000" => "2027-01-10"
+  "2027-01-10 10:00:00"    => none
+  "2027-01-10 9:30:00"     => none
+  "2027-01-10:00:00"       => none
+}
