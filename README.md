@@ -47,8 +47,18 @@ are matched without regard to case.
 | | `date` | such as `2027-01-04` |
 | | `time` | such as `09:30`, `9:30` or `21:30:15`, on a clock of 24 hours. At equal times the rows' order decides. It does without this column too, with a warning |
 | | `kind`, `amount` | `withdrawal` or `deposit`, in any mix of capitals, and how much |
+| | `id` | optional: the request's id, which may be blank |
 
 Include the requests that were refused, and cover the same period for every agent.
+
+Exports may overlap if they have ids. Rows with the same agent, date and id are one request, which
+keeps the first row's place, and standard error says how many rows were left out. Ids are compared
+exactly, case included, without the spaces around them. If such rows differ in time, kind or amount,
+the sheet is refused, with the id and both lines.
+
+Two faults in a sheet can't be seen, and may change the plan with no warning:
+- Repeats without ids count twice.
+- A file that's cut off within its last cell can read as whole, as when `1500` becomes `15`.
 
 A month for 2,000 agents (4.8 million requests) and 20,000 bundles takes about 4 seconds and 860 MB.
 Time grows with the number of agents times the number of bundles. An agent with a refusal that no
@@ -70,8 +80,12 @@ fn main() {
 }
 ```
 
-`kiosk_cash/sheets` reads agents from CSV text, and `kiosk_cash/report` writes a plan as text. Only
-the command touches files.
+A delivery counts refused withdrawals in `refused_before` and `refused_after`, and refused deposits
+in `deposits_refused_before` and `deposits_refused_after`.
+
+`kiosk_cash/sheets` reads agents from CSV text. Its `with_history` drops and refuses the same rows as
+the command, and `read_history` also says how many were repeats. `kiosk_cash/report` writes a plan
+as text. Only the command touches files.
 
 ## What's proved
 

@@ -6,6 +6,7 @@ import csv
 import time
 import unicode
 import ./kiosk_cash { Agent, Day, Request }
+import ./src/ledger { Entry, Ledger, Visit }
 import ./src/written { WrittenAmount, WrittenDate, WrittenKind, WrittenTime }
 
 // The minimum's column is required even if it's empty, so that a misspelled heading can't quietly
@@ -18,6 +19,7 @@ data RequestRow {
   time: WrittenTime = WrittenTime { value: midnight },
   kind: WrittenKind,
   amount: WrittenAmount,
+  id: Text = "",
 }
 
 type Name = Text where not it.is_blank(), "can't be blank"
@@ -27,7 +29,12 @@ RequestRow is csv.Csv
 
 const midnight = time.TimeOfDay.from_ms_since_midnight(0)
 
-data Visit { date: time.Date, time: time.TimeOfDay, request: Request }
+pub data History {
+  agents: List<Agent>,
+  repeats: Int,  // rows that were left out, because an earlier one had their agent, date and id
+}
+
+pub type IdError = ledger.IdError
 
 pub data NameError { line: Int, name: Text, problem: NameProblem }
 
@@ -60,22 +67,32 @@ pub fn read_agents(sheet: Str) -> List<Agent> fails NameError | csv.ParseError |
 
 // Returns the agents with the sheet's requests as their past days, in place of any that they had.
 pub fn with_history(agents: [Agent], sheet: Str) -> List<Agent>
-    fails NameError | csv.ParseError | csv.RecordError {
+    fails NameError | IdError | csv.ParseError | csv.RecordError {
+  read_history(agents, sheet).agents
+}
+
+// Does the same, and also says how many rows were repeats.
+pub fn read_history(agents: [Agent], sheet: Str) -> History
+    fails NameError | IdError | csv.ParseError | csv.RecordError {
   var positions = Map<Text, List<Int>>()
   for position, agent in agents {
     positions.get_or_insert(unicode.name_key(agent.name), []).push(position)
   }
 
-  var visits = List.filled(agents.size, List<Visit>())
+  var ledgers = List.filled(agents.size, Ledger.new()), repeats = 0
   each_row<RequestRow>(sheet, (row, line) => {
     matches = positions.get(unicode.name_key(row.agent))
       else fail NameError { line, name: row.agent, problem: :unknown }
     [position] = matches else fail NameError { line, name: row.agent, problem: :ambiguous }
     request = Request { kind: row.kind.value, amount: row.amount.value }
-    visits[position].push(Visit { date: row.date.value, time: row.time.value, request })
+    visit = Visit { date: row.date.value, time: row.time.value, request }
+    if not ledgers[position].add(Entry { visit, id: unicode.trim(row.id) }, line) { repeats += 1 }
   })
 
-  List.filled_by(agents.size, i => Agent { ..agents[i], days: days_of(visits[i]) })
+  with_days =
+    List.filled_by(agents.size, i => { Agent { ..agents[i], days: days_of(ledgers[i].visits) } })
+
+  History { agents: with_days, repeats }
 }
 
 // Without a time column, `with_history` goes by the rows' order. That's wrong for a sheet whose
@@ -148,7 +165,7 @@ proof fn days_are_in_order(visits: [Visit]) {
 
 // Passes each row, and the number of its line, to `handle`.
 fn each_row<Row: csv.Csv + Owned, E>(sheet: Str, handle: fn(Row, Int) fails E) {
-  options = csv.RecordOptions { allow_missing: ["time"], trim_cells: true }
+  options = csv.RecordOptions { allow_missing: ["time", "id"], trim_cells: true }
   var reader = reader_of(sheet)
 
   // Decoding would notice a missing column too, but not in a sheet that has no rows.

@@ -146,3 +146,52 @@ test requests_error {
   "Bo,2027-01-04,09:00,deposit,-1" => "amount: must be 0 to 10000000000000000, with at most 2 decimal places and no marks between thousands, on line 2"
   "Bo,2027-01-04,09:00,loan,1"     => "kind: must be one of the allowed values (withdrawal, deposit), on line 2"
 }
+
+const id_header = "agent,date,time,kind,amount,id\n"
+
+test "a repeat may spell its values differently, and have any spaces around its id" {
+  repeat = each(
+    "BO,2027-01-04,9:00:00,Deposit,200.00,T1",
+    "Bo,2027-01-04 0:00:00,09:00,deposit,200, T1\t",
+    "Bo,2027-01-04,09:00,deposit,200,\u{a0}T1\u{a0}",
+  )
+
+  expect histories(id_header + "Bo,2027-01-04,09:00,deposit,200,T1\n" + repeat)
+    == [[], [day([200])]]
+}
+
+test "ids that aren't exactly the same, or are blank, are different requests" {
+  (id, other) = each(
+    ("T1", "t1"),
+    ("7", "007"),
+    ("7", "7.0"),
+    ("T 1", "T1"),
+    ("", ""),
+    (" ", " "),
+    ("\u{a0}", "\u{a0}"),
+  )
+  rows = "Bo,2027-01-04,09:00,deposit,1,{id}\nBo,2027-01-04,09:00,deposit,1,{other}"
+  expect histories(id_header + rows) == [[], [day([1, 1])]]
+}
+
+test "a row that disagrees with its id's first row is refused, with both lines" {
+  changed = each("09:00:00.001,deposit,1", "09:00,withdrawal,1", "09:00,deposit,1.01")
+  rows = """
+    Ada,2027-01-04,08:00,deposit,5,T1
+    Bo,2027-01-04,09:00,deposit,1,T1
+
+    Bo,2027-01-04,09:00,deposit,1,T1
+    Bo,2027-01-04,{changed}, T1
+    """
+  expect histories(id_header + rows) fails IdError { id: "T1", first_line: 3, line: 6 }
+}
+
+test "ids work without a time column, under a heading in any case" {
+  sheet = """
+    ID,agent,date,kind,amount
+    a,Bo,2027-01-04,deposit,2
+    b,Bo,2027-01-04,withdrawal,1
+    a,Bo,2027-01-04,deposit,2
+    """
+  expect histories(sheet) == [[], [day([2, -1])]]
+}

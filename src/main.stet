@@ -12,7 +12,7 @@ type WrittenBundle = WrittenAmount where it.value >= 0.01, "must be at least 0.0
 // Shares a van's bundles of cash among mobile money agents, and prints the delivery list.
 data Options {
   agents: cli.File,  // CSV with the columns agent, cash, balance and minimum
-  requests: cli.File,  // CSV with the columns agent, date, time (optional), kind and amount
+  requests: cli.File,  // CSV with the columns agent, date, kind and amount, and maybe time and id
   bundles: Size,  // how many bundles are loaded
   bundle_value: WrittenBundle,  // the cash in each bundle
   explain: Bool,  // also list the awards beyond the minimums, in order
@@ -30,12 +30,17 @@ fn load(options: Options) -> List<Agent> {
   agents = read_sheet(options.agents.path(), sheet => sheets.read_agents(sheet))
   requests = options.requests.path()
   read_sheet(requests, sheet => {
-    with_days = sheets.with_history(agents, sheet)
+    history = sheets.read_history(agents, sheet)
     if not sheets.has_times(sheet) {
       io.print_error("kiosk-cash: {requests}: warning: {no_times}")
     }
 
-    with_days
+    if history.repeats > 0 {
+      rows = history.repeats.with_noun("repeated row")
+      io.print_error("kiosk-cash: {requests}: warning: left out {rows}")
+    }
+
+    history.agents
   })
 }
 

@@ -338,3 +338,77 @@ test "a time with PM, or an amount with a comma, is refused with the reason" wit
       == refusal("requests: {reason}, on line 2")
   })
 }
+
+fn repeats_warning(rows: Str) -> Text { "kiosk-cash: requests: warning: left out {rows}\n" }
+
+test "repeated rows don't win a bundle" with scenarios {
+  agents = "Ada,0,5000,\nBo,0,5000,"
+  requests = """
+    agent,date,time,kind,amount,id
+    Ada,2027-01-04,09:00,withdrawal,200,T101
+    Ada,2027-01-04,10:00,withdrawal,200,T102
+    Ada,2027-01-04,11:00,withdrawal,200,T103
+    Bo,2027-01-05,09:00,withdrawal,200,T104
+    Bo,2027-01-05,10:00,withdrawal,200,T105
+    BO,2027-01-05,9:00,Withdrawal,200.00, T104
+    Bo,2027-01-05,10:00,withdrawal,200,T105
+    """
+  list = """
+    Agent  Bundles      Cash  Withdrawals refused  After  Deposits refused  After  Minimum
+    Ada          1  1,000.00                    3      0                 0      0
+    Bo           0      0.00                    2      2                 0      0
+
+    Bundles: 1 delivered, 0 kept back.
+    Withdrawals refused in the replay: 5 before, 2 after.
+    Deposits refused in the replay: 0 before, 0 after.
+
+    """
+  scenarios.run(main, autostart: false, () => {
+    expect run_on(agents, requests, "--bundles 1 --bundle-value 1000")
+      == CommandResult { stdout: list, stderr: repeats_warning("2 repeated rows") }
+  })
+}
+
+test "a repeat needs the same agent, date and id, and keeps the first row's place" with scenarios {
+  agents = "Ada,0,5000,\nBo,0,5000,"
+  requests = """
+    agent,date,time,kind,amount,id
+    Ada,2027-01-04,09:00,withdrawal,200,a1
+    Ada,2027-01-04,09:00,withdrawal,200,A1
+    Ada,2027-01-05,09:00,withdrawal,200,a1
+    Bo,2027-01-04,09:00,withdrawal,200,a1
+    Bo,2027-01-04,09:00,withdrawal,200,
+    Bo,2027-01-04,09:00,withdrawal,200,
+    Bo,2027-01-04,09:00,deposit,700,a2
+    Bo,2027-01-04,09:00,withdrawal,700,a3
+    Bo,2027-01-04,09:00,deposit,700,a2
+    """
+  list = """
+    Agent  Bundles  Cash  Withdrawals refused  After  Deposits refused  After  Minimum
+    Ada          0  0.00                    3      3                 0      0
+    Bo           0  0.00                    3      3                 0      0
+
+    Bundles: 0 delivered, 0 kept back.
+    Withdrawals refused in the replay: 6 before, 6 after.
+    Deposits refused in the replay: 0 before, 0 after.
+
+    """
+  scenarios.run(main, autostart: false, () => {
+    expect run_on(agents, requests, "--bundles 0 --bundle-value 1000")
+      == CommandResult { stdout: list, stderr: repeats_warning("1 repeated row") }
+  })
+}
+
+test "rows that share an id but disagree are refused" with scenarios {
+  agents = "Ada,0,5000,"
+  requests = """
+    agent,date,time,kind,amount,id
+    Ada,2027-01-04,09:00,withdrawal,2000,T101
+    Ada,2027-01-04,10:00,withdrawal,200,T102
+    Ada,2027-01-04,09:00,withdrawal,20,T101
+    """
+  scenarios.run(main, autostart: false, () => {
+    expect run_on(agents, requests, "--bundles 1 --bundle-value 1000")
+      == refusal("requests: id: T101 has a different time, kind or amount on line 4 than on line 2")
+  })
+}
