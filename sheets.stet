@@ -19,7 +19,6 @@ data RequestRow {
   time: WrittenTime = WrittenTime { value: midnight },
   kind: WrittenKind,
   amount: WrittenAmount,
-  id: Text = "",
 }
 
 type Name = Text where not it.is_blank(), "can't be blank"
@@ -51,7 +50,8 @@ pub NameError is Shown {
 // Returns the agents in the sheet's order, with no past days.
 pub fn read_agents(sheet: Str) -> List<Agent> fails NameError | csv.ParseError | csv.RecordError {
   var agents = List<Agent>(), names = Set<Text>()
-  each_row<AgentRow>(sheet, (row, line) => {
+  each_row<AgentRow>(sheet, (row, reader) => {
+    line = reader.line
     name = row.agent
     if not names.add(unicode.name_key(name)) { fail NameError { line, name, problem: :repeated } }
     agents.push(Agent {
@@ -80,13 +80,17 @@ pub fn read_history(agents: [Agent], sheet: Str) -> History
   }
 
   var ledgers = List.filled(agents.size, Ledger.new()), repeats = 0
-  each_row<RequestRow>(sheet, (row, line) => {
+  each_row<RequestRow>(sheet, (row, reader) => {
+    line = reader.line
     matches = positions.get(unicode.name_key(row.agent))
       else fail NameError { line, name: row.agent, problem: :unknown }
     [position] = matches else fail NameError { line, name: row.agent, problem: :ambiguous }
     request = Request { kind: row.kind.value, amount: row.amount.value }
     visit = Visit { date: row.date.value, time: row.time.value, request }
-    if not ledgers[position].add(Entry { visit, id: unicode.trim(row.id) }, line) { repeats += 1 }
+
+    // The id isn't a field of the row, since decoding a column that's missing is slow.
+    id = unicode.trim(reader.get("id") else "")
+    if not ledgers[position].add(Entry { visit, id }, line) { repeats += 1 }
   })
 
   with_days =
@@ -163,9 +167,9 @@ proof fn days_are_in_order(visits: [Visit]) {
   }
 }
 
-// Passes each row, and the number of its line, to `handle`.
-fn each_row<Row: csv.Csv + Owned, E>(sheet: Str, handle: fn(Row, Int) fails E) {
-  options = csv.RecordOptions { allow_missing: ["time", "id"], trim_cells: true }
+// Passes each row, and the reader that is on it, to `handle`.
+fn each_row<Row: csv.Csv + Owned, E>(sheet: Str, handle: fn(Row, csv.Reader) fails E) {
+  options = csv.RecordOptions { allow_missing: ["time"], trim_cells: true }
   var reader = reader_of(sheet)
 
   // Decoding would notice a missing column too, but not in a sheet that has no rows.
@@ -177,7 +181,7 @@ fn each_row<Row: csv.Csv + Owned, E>(sheet: Str, handle: fn(Row, Int) fails E) {
 
   while reader.next() {
     if reader.row.all(cell => cell.is_blank()) { continue }
-    handle(reader.decode<Row>(options), reader.line)
+    handle(reader.decode<Row>(options), reader)
   }
 }
 
