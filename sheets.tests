@@ -74,7 +74,7 @@ fn random_day(edit rng: random.Rng) -> Day {
   })
 }
 
-test "every row lands once, in its agent's day and in its place" (seed: u64) {
+test "every request lands once, in its agent's day and in its place" (seed: u64) {
   var rng = random.new(seed)
   agents = rng.sample(names, rng.between(0, names.size)).map(name => Agent {
     name,
@@ -85,7 +85,9 @@ test "every row lands once, in its agent's day and in its place" (seed: u64) {
   })
 
   listed = read_agents(agents_sheet(edit rng, agents))
-  expect with_history(listed, requests_sheet(edit rng, agents)) == agents
+  requests = requests_sheet(edit rng, agents)
+  expect with_history(listed, requests.sheet) == agents
+  expect read_history(listed, requests.sheet).repeats == requests.repeats
 }
 
 test "a row isn't given to two agents who share a name" {

@@ -27,11 +27,16 @@ pub fn agents_sheet(edit rng: Rng, agents: [Agent]) -> Text {
   sheet_of(edit rng, ["agent", "cash", "balance", "minimum"], rows)
 }
 
+data Row { agent: Text, date: Text, time: Text, request: Request, id: Text }
+
+pub data DrawnRequests { sheet: Text, repeats: Int }
+
 // The only order that's kept is that of rows with the same agent, date and time. An empty day has
 // no rows, so it won't be read back.
-pub fn requests_sheet(edit rng: Rng, agents: [Agent]) -> Text {
+pub fn requests_sheet(edit rng: Rng, agents: [Agent]) -> DrawnRequests {
   has_times = rng.chance(0.75)
-  var ties = List<List<List<Text>>>()
+  has_ids = rng.chance(0.5)
+  var ties = List<List<Row>>()
   for agent in agents {
     their_dates = some_in_order(edit rng, dates, agent.days.size)
     for index, day in agent.days {
@@ -40,8 +45,9 @@ pub fn requests_sheet(edit rng: Rng, agents: [Agent]) -> Text {
       for tie, time in some_in_order(edit rng, times, tie_count) {
         share = rng.between(0, (day.size - start + 1) / 2)
         end = if tie == tie_count - 1 { day.size } else { start + share }
-        ties.push(day[start..end].map(request => {
-          request_row(edit rng, agent.name, their_dates[index], request, time)
+        ties.push(List.filled_by(end - start, i => {
+          id = if has_ids and rng.chance(0.7) { id_for(start + i) } else { "" }
+          Row { agent: agent.name, date: their_dates[index], time, request: day[start + i], id }
         }))
 
         start = end
@@ -49,14 +55,50 @@ pub fn requests_sheet(edit rng: Rng, agents: [Agent]) -> Text {
     }
   }
 
-  headings: List<Text> = ["agent", "date", "kind", "amount", "time"]
-  sheet_of(edit rng, headings[..if has_times { 5 } else { 4 }], interleaved(edit rng, ties))
+  originals = interleaved(edit rng, ties)
+  rows = with_repeats(edit rng, originals)
+  headings: List<Text> = [
+    "agent",
+    "date",
+    "kind",
+    "amount",
+    if has_times { "time" } else { "memo" },
+    "id",
+  ]
+
+  cells = rows.map(row => request_cells(edit rng, row))
+  sheet = sheet_of(edit rng, headings[..if has_ids { 6 } else { 5 }], cells)
+  DrawnRequests { sheet, repeats: rows.size - originals.size }
 }
 
-fn request_row(edit rng: Rng, name: Str, date: Str, request: Request, time: Str) -> List<Text> {
-  kind = in_any_case(edit rng, request.kind.name)
-  clock = if rng.chance(0.5) { time.trim_prefix("0") } else { time }
-  [respelled(edit rng, name), date, kind, "{request.amount}", clock]
+// Every agent's every day uses the same ids, and neighbors differ only in case.
+fn id_for(position: Int) -> Text { "{if position % 2 == 0 { "t" } else { "T" }}{position / 2}" }
+
+// Copies some rows that have ids to any later place, and often to the end.
+fn with_repeats(edit rng: Rng, originals: [Row]) -> List<Row> {
+  var rows = copy originals
+  if rows.is_empty() { return rows }
+
+  for _ in 0..rng.below(rows.size + 2) {
+    at = rng.below(rows.size)
+    if rows[at].id == "" { continue }
+    rows.insert(if rng.chance(0.3) { rows.size } else { rng.between(at + 1, rows.size) }, rows[at])
+  }
+
+  rows
+}
+
+fn request_cells(edit rng: Rng, row: Row) -> List<Text> {
+  kind = in_any_case(edit rng, row.request.kind.name)
+  amount = "{row.request.amount}"
+  [
+    respelled(edit rng, row.agent),
+    row.date,
+    kind,
+    if rng.chance(0.5) { amount.without_trailing_zeros() } else { amount },
+    if rng.chance(0.5) { row.time.trim_prefix("0") } else { row.time },
+    row.id,
+  ]
 }
 
 fn in_any_case(edit rng: Rng, word: Str) -> Text {
@@ -84,12 +126,12 @@ fn some_in_order(edit rng: Rng, choices: [Text], count: Int) -> List<Text> {
 }
 
 // Merges the queues at random, keeping the order within each.
-fn interleaved(edit rng: Rng, queues: [List<List<Text>>]) -> List<List<Text>> {
+fn interleaved(edit rng: Rng, queues: [List<Row>]) -> List<Row> {
   var turns = List<Int>()
   for index, queue in queues { turns.grow_by(queue.size, index) }
   rng.shuffle(edit turns)
 
-  var taken = List.filled(queues.size, 0), rows = List<List<Text>>()
+  var taken = List.filled(queues.size, 0), rows = List<Row>()
   for turn in turns {
     rows.push(queues[turn][taken[turn]])
     taken[turn] += 1

@@ -148,8 +148,12 @@ test "drawn sheets print the model's list and awards" (seed: u64) with scenarios
   scenarios.run(main, autostart: false, () => {
     write_file("agents", agents_sheet(edit rng, agents))
     requests = requests_sheet(edit rng, agents)
-    write_file("requests", requests)
-    warning = if requests.lower_ascii().contains("time") { "" } else { no_times_warning }
+    write_file("requests", requests.sheet)
+    var warning = ""
+    if not requests.sheet.lower_ascii().contains("time") { warning.add(no_times_warning) }
+    if requests.repeats > 0 {
+      warning.add(repeats_warning(requests.repeats.with_noun("repeated row")))
+    }
 
     // The first van often can't cover the minimums, and the second often has bundles to spare.
     for loaded in [rng.below(5), rng.between(5, 25)] {

@@ -23,3 +23,9 @@ Bundles: 3100 delivered, 1900 kept back.
 Withdrawals refused in the replay: 900000 before, 0 after.
 Deposits refused in the replay: 0 before, 0 after.
 END
+
+# The same requests with ids, and then a third of them again, give the same list.
+awk 'NR == 1 { print $0 ",id"; next } { print $0 ",T" NR }' requests.csv > with_ids.csv
+tail -n 300000 with_ids.csv | cat with_ids.csv - > overlapping.csv
+"$PROGRAM" agents.csv overlapping.csv --bundles 5000 --bundle-value 1000 2> message | diff list -
+echo "kiosk-cash: overlapping.csv: warning: left out 300,000 repeated rows" | diff - message
