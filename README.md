@@ -60,7 +60,8 @@ Two faults in a sheet can't be seen, and may change the plan with no warning:
 - Repeats without ids count twice.
 - A file that's cut off within its last cell can read as whole, as when `1500` becomes `15`.
 
-A month for 2,000 agents (4.8 million requests) and 20,000 bundles takes about 4 seconds and 860 MB.
+A month for 2,000 agents (4.8 million requests) and 20,000 bundles takes about 4 seconds and 880 MB.
+With an id on every row, it takes a second or two more, and 1.8 GB.
 Time grows with the number of agents times the number of bundles. An agent with a refusal that no
 top-up prevents also costs a replay for each bundle in the van that they could pay for. If all 2,000
 have one, and can pay for some 4,000 bundles each, it takes about 14 seconds.
@@ -100,8 +101,14 @@ panic that the proof allows needs 2^63 refusals by one agent. In every plan:
   tie goes to the agent who is listed first.
 - Cash beyond a minimum leaves its agent refusing fewer withdrawals in the replay. No number of the
   bundles kept back would do that for an agent who can pay for them.
-- The counts of refusals are those of a replay that takes each day's requests in order, and serves
-  exactly those that the cash or the balance covers.
+- The counts of refused withdrawals and refused deposits, without the delivery and with it, are
+  those of a replay that takes each day's requests in order, and serves exactly those that the cash
+  or the balance covers. The top-up is taken from the balance.
+
+The step that drops one agent's repeats is proved, for calls that return. It keeps, in order, just
+the rows whose id is blank or is new for their date. It refuses a row exactly when an earlier one
+has its date and id, but another time, kind or amount. A copy of an accepted row that has an id is
+never refused, and changes none of the requests.
 
 The function that sorts one agent's rows into days is proved too, for calls that return. It makes
 one day for each date, and each row lands exactly once, in order of time, and at equal times in the
@@ -112,16 +119,18 @@ refusals. The ranges of amounts are checked at run time, where they come in.
 
 ## What's only tested
 
-- **Reading the sheets:** the CSV, matching each row to its agent, and handing the sorted days to
-  the planner. Drawn histories are written out with their rows and columns scrambled, and have to
+- **Reading the sheets:** the CSV, its spellings, trimming ids, matching each row to its agent,
+  counting the repeats, and handing the sorted days to the planner. Drawn histories are written out
+  with their rows and columns scrambled, in mixed spellings and with rows repeated, and have to
   read back the same. Drawn amounts in five regional styles have to be read as meant or refused. A
   row has to be refused unless exactly one agent has its name. Other bad sheets are tried by fixed
-  examples, as is the warning that there are no times.
+  examples, as are the warning that there are no times and the lines given for an id's clash.
 - **The printed list and awards.** On drawn sheets, the command has to print every name and figure
-  that a slow, separate model gives. The library's plans are compared with that model too. The
-  columns' padding is tried by fixed examples.
+  that a slow, separate model gives, and who would refuse more customers in all, whatever rows are
+  repeated. The library's plans are compared with that model too. The columns' padding is tried by
+  fixed examples.
 - **The command line and exit codes,** by fixed examples. Lost output is tried on the built program,
   with a full disk, no standard output, and a reader that stops partway.
 - **Use from another project:** a script adds the package to a new one, and plans the sample there.
-- **Size:** the built program plans one uniform district of 900,000 requests. The times and memory
-  above were measured by hand.
+- **Size:** the built program plans one uniform district of 900,000 requests, and again with ids
+  and 300,000 repeats. The times and memory above were measured by hand.
