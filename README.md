@@ -84,9 +84,9 @@ fn main() {
 A delivery counts refused withdrawals in `refused_before` and `refused_after`, and refused deposits
 in `deposits_refused_before` and `deposits_refused_after`.
 
-`kiosk_cash/sheets` reads agents from CSV text. Its `with_history` drops and refuses the same rows as
-the command, and `read_history` also says how many were repeats. `kiosk_cash/report` writes a plan
-as text. Only the command touches files.
+`kiosk_cash/sheets` reads agents from CSV text. Its `with_history` drops and refuses the same rows
+as the command, and `read_history` also says how many were repeats. `kiosk_cash/report` writes a
+plan as text. Only the command touches files.
 
 ## What's proved
 

@@ -1,5 +1,5 @@
 // Values as people write them, in a sheet or on the command line.
-import scalars
+import csv
 import time
 import ./replay { Amount, Kind, Money }
 
@@ -63,7 +63,24 @@ pub WrittenDate is FromText {
 
   // A spreadsheet may put midnight after a date, and that hour too may have one digit.
   fn read(text: Str) -> WrittenDate? {
-    value = scalars.date(text) else scalars.date(text.replace("0:00:00", "00:00:00"))
+    // The usual spellings are tried first, as that's much faster.
+    plain = text.strip_suffix(" 00:00:00")
+      else text.strip_suffix("T00:00:00")
+      else text.strip_suffix(" 0:00:00")
+      else text
+    value =
+      time.Date.parse(plain) else csv_date(text) else csv_date(text.replace("0:00:00", "00:00:00"))
     WrittenDate { value: try value }
   }
+}
+
+data DateCell { date: time.Date }
+
+DateCell is csv.Csv
+
+// Reads a date in any way that the CSV library does, such as 2027-01-04Z.
+fn csv_date(text: Str) -> time.Date? {
+  quoted = "\"" + text.replace("\"", "\"\"") + "\""
+  cells = csv.decode<DateCell>("date\n{quoted}", ',') catch _ { return none }
+  cells.first()?.date
 }

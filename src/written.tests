@@ -50,3 +50,23 @@ test date_of {
   "2027-01-10 9:30:00"     => none
   "2027-01-10:00:00"       => none
 }
+
+data DateRow { date: time.Date }
+DateRow is csv.Csv
+
+test "with a two-digit hour, a date is read just as the CSV library reads one" {
+  for date in ["2027-01-10", "2027-02-30", "2027-1-10", "2027-01-1é"] {
+    for mark in ["", " ", "T", "t", "_", "  "] {
+      for clock in ["", "00", "00:00", "00:00:00", "00:00:01", "24:00:00"] {
+        for end in [
+          "", ".", ".0", ".000", ".001", ".0001", ".000000000", ".0000000000", ".0000000001", ",0",
+          "Z", "+00:00",
+        ] {
+          text = date + mark + clock + end
+          rows = csv.decode<DateRow>("date\n\"{text}\"", ',') catch _ { List<DateRow>() }
+          expect (text, WrittenDate.read(text)?.value) == (text, rows.first()?.date)
+        }
+      }
+    }
+  }
+}
