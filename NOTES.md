@@ -8,28 +8,37 @@ None.
 2. No agent gets more cash than their electronic balance can pay for.
 3. Minimums come first: nobody gets a bundle beyond their minimum while another agent lacks part of
    a minimum that they can pay for.
-4. After the minimums, each bundle goes to the agent who can pay for it and whose replay shows the
-   greatest gain.
-5. Cash beyond a minimum always leaves its agent refusing fewer withdrawals in the replay, and no
-   cash is kept back that would do so for an agent who can pay for it.
+4. After the minimums, each bundle goes to the agent whose replay shows the greatest gain, of those
+   who can pay for it and whom it helps.
+5. Cash beyond a minimum always helps its agent, and no cash is kept back that would help an agent
+   who can pay for it. Cash helps if it lowers the agent's refused withdrawals in the replay. When
+   deposits are counted, it has to lower their total of refusals too.
 6. A replay takes customers in order, and a kiosk never hands out cash or electronic money that it
    doesn't have.
 7. Every request counts once, for its agent, in the day for its date, in order of time and then of
    line. Rows with the same agent, date and id are one request, in the first row's place. Any other
    row is a request of its own.
 8. The command prints the plan's own figures, and doesn't exit with 0 if any of them were lost.
-9. The refused deposits shown are exactly those that the replay refuses, without the delivery and
-   with it.
+9. The refused deposits shown are exactly those that the replay refuses, without the delivery or
+   collection and with it.
 10. Adding copies of rows that have ids to the end of a sheet never changes the list.
 11. A sheet with no `id` column that was accepted before there were ids still gets the same bundles.
+12. When deposits are counted, as they are for any collecting, no agent refuses more customers in the
+    replay than they would with only the minimum that they got.
+13. No agent hands over more cash than they hold, and no more bundles are collected than allowed.
+14. A collection always leaves its agent refusing fewer deposits, and fewer customers in all.
+15. Collecting never changes a delivery. Collected bundles are neither loaded, delivered nor kept
+    back, and none come from an agent who gets a delivery or has a minimum above 0.
 
 ## Other rules
 - If no single bundle helps anyone, the plan tries lots of two, of three and so on, and gives the
   smallest lot that helps to the agent it helps most. A single bundle that helps always goes first,
-  even where a lot would gain more for each bundle, so a better plan may exist.
-- Each past day starts afresh from the present cash and balance, with the top-up.
-- A gain is a count of refused withdrawals over all the days supplied. A short history isn't scaled
-  up, and refused deposits never change an award.
+  even where a lot would gain more for each bundle, so a better plan may exist. Collections are
+  chosen in the same way, until no lot that helps fits in what's left of the number allowed.
+- Each past day starts afresh from the present cash and balance, with the top-up or the collection.
+- A gain is the fall in refused withdrawals over all the days supplied, or when deposits are counted,
+  in refused withdrawals and deposits together. A short history isn't scaled up.
+- Whether a lot helps is judged from what its agent has been given, or has handed over, so far.
 - A minimum is a number of bundles. It gives way to what the agent can pay for and to what the van
   holds, and the list says who is short. It's delivered even if the replay shows that it does harm.
 - A van that can't cover the minimums deals one bundle at a time to each agent who is still short.
