@@ -3,7 +3,7 @@
 pub module
 
 import ./src/awards { are_all_best, award, held_after }
-import ./src/lots { nothing_helps }
+import ./src/lots { Goal, nothing_helps }
 import ./src/minimums { deal, is_even }
 import ./src/replay
 
@@ -43,7 +43,12 @@ pub data Plan {
 
 // Meets the minimums as far as the balances and the van allow, and then gives each bundle to the
 // agent for whom it would have prevented the most refused withdrawals.
-pub fn plan(agents: [Agent], van: Van) -> Plan {
+//
+// With `count_deposits`, a gain is the fall in refused withdrawals and deposits together, and cash
+// helps only if it lowers both that total and the refused withdrawals.
+pub fn plan(agents: [Agent], van: Van, count_deposits: Bool = false) -> Plan {
+  spec wanted = if count_deposits { Goal.deliver_for_all } else { Goal.deliver_for_withdrawals }
+
   // There's always a plan, whatever the agents and the van.
   claim terminates
   claim never panics except [replay.too_many_refusals]
@@ -79,7 +84,7 @@ pub fn plan(agents: [Agent], van: Van) -> Plan {
   // Every other bundle is part of an award, and each award was the best one at the time.
   claim result.deliveries.map(delivery => delivery.bundles)
     == held_after(result.minimums(), result.awards)
-  claim are_all_best(result.awards, agents, van.bundle_value, result.minimums())
+  claim are_all_best(result.awards, agents, van.bundle_value, wanted, result.minimums())
 
   // Beyond a minimum, nobody is sold cash that does them no good.
   claim every i, delivery in result.deliveries {
@@ -87,15 +92,24 @@ pub fn plan(agents: [Agent], van: Van) -> Plan {
       or delivery.refused_after < agents[i].refusals(van.bundle_value, delivery.for_minimum)
   }
 
+  // If deposits count, no cash beyond a minimum costs as many customers as it saves.
+  claim every i, delivery in result.deliveries {
+    if count_deposits and delivery.bundles != delivery.for_minimum {
+      delivery.refused_after + delivery.deposits_refused_after
+        < agents[i].all_refusals(van.bundle_value, delivery.for_minimum)
+    }
+  }
+
   // No cash is driven home that could have helped.
   claim every i, delivery in result.deliveries {
-    nothing_helps(agents[i], van.bundle_value, delivery.bundles, result.kept_back)
+    nothing_helps(agents[i], van.bundle_value, wanted, delivery.bundles, result.kept_back)
   }
 
   bundle = van.bundle_value
   dealt = deal(agents.map(agent => due(agent, bundle)), van.bundles)
   var held = copy dealt
-  awards = award(agents, bundle, van.bundles, edit held)
+  goal: Goal = if count_deposits { :deliver_for_all } else { :deliver_for_withdrawals }
+  awards = award(agents, bundle, goal, van.bundles, edit held)
   deliveries = List.filled_by(agents.size, i => delivery_for(agents[i], bundle, held[i], dealt[i]))
   Plan { deliveries, kept_back: van.bundles - held.sum(), awards }
 }

@@ -60,6 +60,13 @@ test "a delivery counts the deposits that it costs, but they don't change the aw
   }
 }
 
+test "when deposits count, cash that would cost more of them is kept back, but not a minimum" {
+  agents = [kiosk(0, 100, [-1, 40, 40]), kiosk(0, 100, [-1, 40, 40], minimum: 1)]
+  made = plan(agents, Van { bundles: 2, bundle_value: 100 }, count_deposits: true)
+  expect made.deliveries.map(delivery => delivery.bundles) == [0, 1]
+  expect made.kept_back == 1
+}
+
 test "an empty van, or no agents" {
   expect shares([kiosk(0, 900, [-50], minimum: 1)], 0) == ([0], 0)
   expect shares([], 4) == ([], 4)
@@ -80,14 +87,16 @@ fn expected_delivery(agent: ModelAgent, unit: Int) -> Delivery {
 }
 
 test "plans agree with the model" (seed: u64) {
+  count_deposits = each(false, true)
   var rng = random.new(seed)
   drawn = List.filled_by(rng.below(7), i => random_agent(edit rng, "kiosk {i}"))
   unit = random_unit(edit rng)
   agents = drawn.map(agent => agent.as_agent(unit))
 
   for loaded in 0..20 {
-    model = model_plan(drawn, loaded)
-    made = plan(agents, Van { bundles: loaded, bundle_value: Money.units(model_bundle * unit) })
+    model = model_plan(drawn, loaded, count_deposits)
+    van = Van { bundles: loaded, bundle_value: Money.units(model_bundle * unit) }
+    made = plan(agents, van, count_deposits)
     expect made.kept_back == model.kept_back
     expect made.deliveries == model.agents.map(agent => expected_delivery(agent, unit))
     expect made.awards.map(each => (Int(each.agent), each.lot.bundles, each.lot.gain))

@@ -1,5 +1,5 @@
 // Giving out the bundles that are left after the minimums.
-import ./lots { Lot, gain, helps, is_smallest_helpful, nothing_helps, smallest_helpful }
+import ./lots { Goal, Lot, gain, helps, is_smallest_helpful, nothing_helps, smallest_helpful }
 import ./replay { Agent, BundleValue }
 
 // `agent` is a position in the list of agents.
@@ -10,36 +10,42 @@ pub data Award { agent: Size, lot: Lot }
 pub fn award(
   agents: [Agent],
   bundle: BundleValue,
+  goal: Goal,
   loaded: Size,
   edit held: List<Int>,
 ) -> List<Award> {
   require held.size == agents.size and held.sum() <= loaded
   require every i in 0..agents.size { 0 <= held[i] <= agents[i].affordable(bundle) }
   claim held.size == agents.size and held.sum() <= loaded
+  claim every i in 0..agents.size { held[i] <= agents[i].affordable(bundle) }
   claim held == held_after(old held, result)
-  claim are_all_best(result, agents, bundle, old held)
-  claim every i in 0..agents.size { is_worth_buying(agents[i], bundle, (old held)[i], held[i]) }
+  claim are_all_best(result, agents, bundle, goal, old held)
   claim every i in 0..agents.size {
-    nothing_helps(agents[i], bundle, held[i], loaded - held.sum())
+    is_worth_buying(agents[i], bundle, goal, (old held)[i], held[i])
+  }
+
+  claim every i in 0..agents.size {
+    nothing_helps(agents[i], bundle, goal, held[i], loaded - held.sum())
   }
 
   var left = loaded - held.sum(), awards = List<Award>()
 
   // Replays are the slow part, so each agent's next lot is kept until they win it.
-  var offers = List.filled_by(agents.size, i => smallest_helpful(agents[i], bundle, held[i], left))
+  var offers =
+    List.filled_by(agents.size, i => smallest_helpful(agents[i], bundle, goal, held[i], left))
   loop {
     invariant left >= 0 and held.sum() + left == loaded
     invariant every i in 0..agents.size { 0 <= held[i] <= agents[i].affordable(bundle) }
 
     invariant every i in 0..agents.size {
-      is_smallest_helpful(offers[i], agents[i], bundle, held[i], left)
+      is_smallest_helpful(offers[i], agents[i], bundle, goal, held[i], left)
     }
 
     best = best_offer(offers, left) else break
     winner = best.agent
     held[winner] += best.lot.bundles
     left -= best.lot.bundles
-    offers[winner] = smallest_helpful(agents[winner], bundle, held[winner], left)
+    offers[winner] = smallest_helpful(agents[winner], bundle, goal, held[winner], left)
     awards.push(best)
   }
 
@@ -82,25 +88,36 @@ spec fn leads(best: Award?, offers: [Lot?], count: Int, left: Int) -> Bool {
     }
 }
 
-// The agent can pay for `after` bundles, and any beyond `before` leave them refusing less.
-pub spec fn is_worth_buying(agent: Agent, bundle: BundleValue, before: Int, after: Int) -> Bool {
-  before <= after <= agent.affordable(bundle)
-    and (after == before or agent.refusals(bundle, after) < agent.refusals(bundle, before))
+// Any bundles beyond `before` help the agent, taken all together.
+pub spec fn is_worth_buying(
+  agent: Agent,
+  bundle: BundleValue,
+  goal: Goal,
+  before: Int,
+  after: Int,
+) -> Bool {
+  after == before or (after > before and helps(agent, bundle, goal, before, after - before))
 }
 
 // The award helps its agent by as much as it says. Fewer bundles would help nobody, the same
 // number would help nobody more, and nobody listed earlier ties with it.
-pub spec fn is_best(award: Award, agents: [Agent], bundle: BundleValue, held: [Int]) -> Bool {
+pub spec fn is_best(
+  award: Award,
+  agents: [Agent],
+  bundle: BundleValue,
+  goal: Goal,
+  held: [Int],
+) -> Bool {
   Award { agent: winner, lot } = award
   held.size == agents.size
     and winner < agents.size
     and lot.bundles >= 1
-    and helps(agents[winner], bundle, held[winner], lot.bundles)
-    and lot.gain == gain(agents[winner], bundle, held[winner], lot.bundles)
+    and helps(agents[winner], bundle, goal, held[winner], lot.bundles)
+    and lot.gain == gain(agents[winner], bundle, goal, held[winner], lot.bundles)
     and every rival in 0..agents.size {
-      nothing_helps(agents[rival], bundle, held[rival], lot.bundles - 1)
-        and if helps(agents[rival], bundle, held[rival], lot.bundles) {
-          rival_gain = gain(agents[rival], bundle, held[rival], lot.bundles)
+      nothing_helps(agents[rival], bundle, goal, held[rival], lot.bundles - 1)
+        and if helps(agents[rival], bundle, goal, held[rival], lot.bundles) {
+          rival_gain = gain(agents[rival], bundle, goal, held[rival], lot.bundles)
           rival_gain < lot.gain or (rival_gain == lot.gain and rival >= winner)
         }
     }
@@ -111,12 +128,13 @@ pub spec fn are_all_best(
   awards: [Award],
   agents: [Agent],
   bundle: BundleValue,
+  goal: Goal,
   start: [Int],
 ) -> Bool {
   last = awards.last() else return true
   earlier = awards[..awards.size - 1]
-  are_all_best(earlier, agents, bundle, start)
-    and is_best(last, agents, bundle, held_after(start, earlier))
+  are_all_best(earlier, agents, bundle, goal, start)
+    and is_best(last, agents, bundle, goal, held_after(start, earlier))
 }
 
 pub spec fn held_after(start: [Int], awards: [Award]) -> [Int] {

@@ -1,21 +1,42 @@
-import ./helpers { kiosk }
+import ./helpers { day, kiosk }
+
+const for_withdrawals = Goal.deliver_for_withdrawals
 
 test "one bundle is enough if it helps, and its gain depends on what's held already" {
   agent = kiosk(0, 1000, [-50, -50, -50])
-  expect smallest_helpful(agent, 100, held: 0, left: 9) == Lot { bundles: 1, gain: 2 }
-  expect smallest_helpful(agent, 100, held: 1, left: 9) == Lot { bundles: 1, gain: 1 }
-  expect smallest_helpful(agent, 100, held: 2, left: 9) is none
+  expect smallest_helpful(agent, 100, for_withdrawals, held: 0, left: 9)
+    == Lot { bundles: 1, gain: 2 }
+  expect smallest_helpful(agent, 100, for_withdrawals, held: 1, left: 9)
+    == Lot { bundles: 1, gain: 1 }
+  expect smallest_helpful(agent, 100, for_withdrawals, held: 2, left: 9) is none
 }
 
 test "a large withdrawal takes a lot, which both the van and the balance have to cover" {
-  expect smallest_helpful(kiosk(0, 300, [-250]), 100, held: 0, left: 3)
+  expect smallest_helpful(kiosk(0, 300, [-250]), 100, for_withdrawals, held: 0, left: 3)
     == Lot { bundles: 3, gain: 1 }
-  expect smallest_helpful(kiosk(0, 300, [-250]), 100, held: 0, left: 2) is none
-  expect smallest_helpful(kiosk(0, 299.99, [-250]), 100, held: 0, left: 3) is none
+  expect smallest_helpful(kiosk(0, 300, [-250]), 100, for_withdrawals, held: 0, left: 2) is none
+  expect smallest_helpful(kiosk(0, 299.99, [-250]), 100, for_withdrawals, held: 0, left: 3) is none
 }
 
 test "a lot reaches past a bundle that would do harm alone" {
   agent = kiosk(50, 500, [-150, -10, -10, -10])
-  expect smallest_helpful(agent, 100, held: 0, left: 1) is none
-  expect smallest_helpful(agent, 100, held: 0, left: 2) == Lot { bundles: 2, gain: 1 }
+  expect smallest_helpful(agent, 100, for_withdrawals, held: 0, left: 1) is none
+  expect smallest_helpful(agent, 100, for_withdrawals, held: 0, left: 2)
+    == Lot { bundles: 2, gain: 1 }
+}
+
+test "when deposits count, a gain is less the deposits that it costs" {
+  agent = Agent { ..kiosk(0, 100, []), days: [day([-30, -30, -30]), day([40, 40])] }
+  expect smallest_helpful(agent, 100, :deliver_for_all, held: 0, left: 9)
+    == Lot { bundles: 1, gain: 1 }
+}
+
+test "when deposits count, a lot has to lower both the total and the refused withdrawals" {
+  breaks_even = Agent { ..kiosk(0, 100, []), days: [day([-50]), day([40])] }
+  expect smallest_helpful(breaks_even, 100, :deliver_for_all, held: 0, left: 9) is none
+
+  // The bundle turns away one large deposit, which leaves the balance for two small ones.
+  saves_deposits = kiosk(0, 150, [150, 20, 20, -999])
+  expect [0, 1].map(bundles => saves_deposits.replay(100, bundles).total()) == [3, 2]
+  expect smallest_helpful(saves_deposits, 100, :deliver_for_all, held: 0, left: 9) is none
 }

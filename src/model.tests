@@ -52,7 +52,14 @@ pub fn ModelAgent.cannot_pay(self) -> Int {
 
 pub fn ModelAgent.van_empty(self) -> Int { @minimum - @for_minimum - @cannot_pay() }
 
-pub fn model_plan(drawn: [ModelAgent], loaded: Int) -> ModelPlan {
+// What a lot would gain, or 0 if it doesn't help.
+fn ModelAgent.gain_from_buying(self, lot: Int, count_deposits: Bool) -> Int {
+  if not @can_buy(lot) or @refused_with(lot) >= @refused_with(0) { return 0 }
+  if not count_deposits { return @refused_with(0) - @refused_with(lot) }
+  max(@turned_away(0).size - @turned_away(lot).size, 0)
+}
+
+pub fn model_plan(drawn: [ModelAgent], loaded: Int, count_deposits: Bool = false) -> ModelPlan {
   var agents = copy drawn, left = loaded, awards = List<ModelAward>()
   for _ in 0..loaded {
     for edit agent in agents {
@@ -66,10 +73,7 @@ pub fn model_plan(drawn: [ModelAgent], loaded: Int) -> ModelPlan {
 
   var lot = 1
   while lot <= left {
-    gains = agents.map(agent => {
-      if agent.can_buy(lot) { agent.refused_with(0) - agent.refused_with(lot) } else { 0 }
-    })
-
+    gains = agents.map(agent => agent.gain_from_buying(lot, count_deposits))
     if gains.find_where(gain => gain > 0 and gain == gains.max()) is some(winner) {
       agents[winner].bundles += lot
       awards.push(ModelAward { agent: winner, bundles: lot, gain: gains[winner] })

@@ -23,6 +23,8 @@ pub data Agent {
 // The customers that a replay turns away.
 pub data Refused { withdrawals: Int, deposits: Int }
 
+pub fn Refused.total(self) -> Int { @withdrawals.checked_add(@deposits) else too_many_refusals() }
+
 // The most bundles that the agent's balance can pay for.
 pub fn Agent.affordable(self, bundle: BundleValue) -> Int {
   claim result >= 0
@@ -93,6 +95,10 @@ pub spec fn Agent.deposit_refusals(self, bundle: BundleValue, bundles: Int) -> I
 
   opening = @cash.units + bundles * bundle.units
   @days.sum(day => deposits_refused_in(opening, @cash.units + @balance.units, day))
+}
+
+pub spec fn Agent.all_refusals(self, bundle: BundleValue, bundles: Int) -> Int {
+  @refusals(bundle, bundles) + @deposit_refusals(bundle, bundles)
 }
 
 // A withdrawal is refused if it's for more than the cash that the earlier customers left.
