@@ -1,4 +1,4 @@
-// kiosk-cash AGENTS REQUESTS --bundles N --bundle-value AMOUNT [--explain]
+// kiosk-cash AGENTS REQUESTS --bundles N --bundle-value AMOUNT [--count-deposits] [--explain]
 import cli
 import io
 import system
@@ -15,6 +15,7 @@ data Options {
   requests: cli.File,  // CSV with the columns agent, date, kind and amount, and maybe time and id
   bundles: Size,  // how many bundles are loaded
   bundle_value: WrittenBundle,  // the cash in each bundle
+  count_deposits: Bool,  // award cash only where it also lowers the total of all refusals
   explain: Bool,  // also list the awards beyond the minimums, in order
 }
 
@@ -57,7 +58,7 @@ fn main() -> u8 {
   }
 
   van = Van { bundles: options.bundles, bundle_value: options.bundle_value.value }
-  plan = kiosk_cash.plan(agents, van)
+  plan = kiosk_cash.plan(agents, van, options.count_deposits)
   var output = report.delivery_list(plan)
   if options.explain { output.add("\n" + report.explanation(plan)) }
 

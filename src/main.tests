@@ -157,12 +157,15 @@ test "drawn sheets print the model's list and awards" (seed: u64) with scenarios
 
     // The first van often can't cover the minimums, and the second often has bundles to spare.
     for loaded in [rng.below(5), rng.between(5, 25)] {
-      model = model_plan(drawn, loaded)
-      list = expected_list(model, loaded, unit)
-      for (flag, expected) in [("", list), (" --explain", list + expected_awards(model))] {
-        ran = run_command("agents requests --bundles {loaded} --bundle-value {bundle_value}{flag}")
-        expect CommandResult { ..ran, stdout: unpadded(ran.stdout) }
-          == CommandResult { stdout: expected, stderr: warning }
+      command = "agents requests --bundles {loaded} --bundle-value {bundle_value}"
+      for (option, count_deposits) in [("", false), (" --count-deposits", true)] {
+        model = model_plan(drawn, loaded, count_deposits)
+        list = expected_list(model, loaded, unit)
+        for (flag, expected) in [("", list), (" --explain", list + expected_awards(model))] {
+          ran = run_command("{command}{option}{flag}")
+          expect CommandResult { ..ran, stdout: unpadded(ran.stdout) }
+            == CommandResult { stdout: expected, stderr: warning }
+        }
       }
     }
   })
@@ -414,5 +417,76 @@ test "rows that share an id but disagree are refused" with scenarios {
   scenarios.run(main, autostart: false, () => {
     expect run_on(agents, requests, "--bundles 1 --bundle-value 1000")
       == refusal("requests: id: T101 has a different time, kind or amount on line 4 than on line 2")
+  })
+}
+
+test "--count-deposits takes the deposits that a bundle costs from its gain" with scenarios {
+  agents = "Ada,0,1000,\nBo,0,5000,\nCy,0,1000,"
+  requests = """
+    agent,date,time,kind,amount
+    Ada,2027-01-04,09:00,withdrawal,300
+    Ada,2027-01-04,10:00,withdrawal,300
+    Ada,2027-01-04,11:00,withdrawal,300
+    Ada,2027-01-05,09:00,deposit,400
+    Ada,2027-01-05,10:00,deposit,400
+    Bo,2027-01-04,09:00,withdrawal,400
+    Bo,2027-01-04,10:00,withdrawal,400
+    Cy,2027-01-04,09:00,withdrawal,500
+    Cy,2027-01-05,09:00,deposit,400
+    """
+  list = """
+    Agent  Bundles      Cash  Withdrawals refused  After  Deposits refused  After  Minimum
+    Ada          1  1,000.00                    3      0                 0      2
+    Bo           1  1,000.00                    2      0                 0      0
+    Cy           0      0.00                    1      1                 0      0
+
+    Bundles: 2 delivered, 1 kept back.
+    Withdrawals refused in the replay: 6 before, 1 after.
+    Deposits refused in the replay: 0 before, 2 after.
+
+    Award  Agent  Bundles  Refusals prevented
+        1  Bo           1                   2
+        2  Ada          1                   1
+
+    """
+  scenarios.run(main, autostart: false, () => {
+    expect run_on(agents, requests, "--bundles 3 --bundle-value 1000 --count-deposits --explain")
+      == CommandResult { stdout: list }
+  })
+}
+
+test "--count-deposits still meets a harmful minimum, and sells no cash just for deposits"
+    with scenarios {
+  agents = "Hill Village,0,1000,1\nCattle Yard,0,2000,\nSchool Road,0,1500,"
+  requests = """
+    agent,date,time,kind,amount
+    Hill Village,2027-01-04,09:00,withdrawal,500
+    Hill Village,2027-01-05,09:00,deposit,300
+    Hill Village,2027-01-05,10:00,deposit,300
+    Cattle Yard,2027-01-04,09:00,withdrawal,900
+    Cattle Yard,2027-01-05,09:00,withdrawal,1800
+    Cattle Yard,2027-01-06,09:00,deposit,1500
+    School Road,2027-01-04,09:00,deposit,1500
+    School Road,2027-01-04,10:00,deposit,200
+    School Road,2027-01-04,11:00,deposit,200
+    """
+  list = """
+    Agent         Bundles      Cash  Withdrawals refused  After  Deposits refused  After  Minimum
+    Hill Village        1  1,000.00                    1      0                 0      2  1
+    Cattle Yard         2  2,000.00                    2      0                 0      1
+    School Road         0      0.00                    0      0                 2      2
+
+    Bundles: 3 delivered, 2 kept back.
+    Withdrawals refused in the replay: 3 before, 0 after.
+    Deposits refused in the replay: 2 before, 5 after.
+    Hill Village would refuse more customers in all: 1 before, 2 after.
+
+    Award  Agent        Bundles  Refusals prevented
+        1  Cattle Yard        2                   1
+
+    """
+  scenarios.run(main, autostart: false, () => {
+    expect run_on(agents, requests, "--bundles 5 --bundle-value 1000 --count-deposits --explain")
+      == CommandResult { stdout: list }
   })
 }
