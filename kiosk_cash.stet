@@ -1,4 +1,5 @@
-// The library's entry point: `plan` turns agents and a van load into a delivery list.
+// The library's entry points: `plan` turns agents and a van load into a delivery list, and
+// `plan_trip` also collects surplus cash.
 
 pub module
 
@@ -39,6 +40,24 @@ pub data Plan {
   deliveries: List<Delivery>,  // one for each agent, in the same order, even if it has no bundles
   kept_back: Int,
   awards: List<Award>,  // how the bundles beyond the minimums were given, in order
+}
+
+// What the van buys from one agent. The counts are those of the replay after the whole trip, so
+// they're the same as the delivery's if nothing is collected.
+pub data Pickup {
+  bundles: Int,
+  cash: Money,  // the bundles' value, which is added to the agent's balance
+  refused_after: Int,
+  deposits_refused_after: Int,
+}
+
+// Collections are kept out of `Plan` and `Delivery`, since a new field there would break a caller's
+// pattern that lists them all.
+pub data Trip {
+  plan: Plan,                // the deliveries alone, whose counts leave out the collections
+  allowed: Size,             // the most bundles that could be collected
+  pickups: List<Pickup>,     // one for each agent, in the same order, even if it has no bundles
+  collections: List<Award>,  // how the collected bundles were chosen, in order
 }
 
 // Meets the minimums as far as the balances and the van allow, and then gives each bundle to the
@@ -83,7 +102,7 @@ pub fn plan(agents: [Agent], van: Van, count_deposits: Bool = false) -> Plan {
 
   // Every other bundle is part of an award, and each award was the best one at the time.
   claim result.deliveries.map(delivery => delivery.bundles)
-    == held_after(result.minimums(), result.awards)
+    == held_after(result.minimums(), wanted, result.awards)
   claim are_all_best(result.awards, agents, van.bundle_value, wanted, result.minimums())
 
   // Beyond a minimum, nobody is sold cash that does them no good.
@@ -109,9 +128,69 @@ pub fn plan(agents: [Agent], van: Van, count_deposits: Bool = false) -> Plan {
   dealt = deal(agents.map(agent => due(agent, bundle)), van.bundles)
   var held = copy dealt
   goal: Goal = if count_deposits { :deliver_for_all } else { :deliver_for_withdrawals }
-  awards = award(agents, bundle, goal, van.bundles, edit held)
+  awards = award(agents, bundle, goal, van.bundles - dealt.sum(), edit held)
   deliveries = List.filled_by(agents.size, i => delivery_for(agents[i], bundle, held[i], dealt[i]))
   Plan { deliveries, kept_back: van.bundles - held.sum(), awards }
+}
+
+// Plans the deliveries with deposits counted, and then buys up to `collect` bundles of cash from
+// agents who have no delivery and no minimum. They're chosen as awards are, and have to lower both
+// an agent's total of refusals and their refused deposits.
+pub fn plan_trip(agents: [Agent], van: Van, collect: Size) -> Trip {
+  claim terminates
+  claim never panics except [replay.too_many_refusals]
+
+  // Collecting never changes a delivery.
+  claim result.plan == plan(agents, van, count_deposits: true)
+
+  claim result.pickups.size == agents.size and result.allowed == collect
+  claim every i, pickup in result.pickups {
+    describes_pickup(pickup, agents[i], van.bundle_value, result.plan.deliveries[i].bundles)
+  }
+
+  // Nobody hands over more cash than they hold, and the van takes no more than it's allowed.
+  claim every i, pickup in result.pickups { 0 <= pickup.cash <= agents[i].cash }
+  claim result.collected() <= collect
+
+  // Cash is never taken from an agent who gets some, or was promised some.
+  claim every i, pickup in result.pickups {
+    pickup.bundles == 0 or (result.plan.deliveries[i].bundles == 0 and agents[i].minimum == 0)
+  }
+
+  // A collection leaves its agent refusing fewer deposits, and fewer customers in all.
+  claim every i, pickup in result.pickups {
+    if pickup.bundles != 0 {
+      pickup.deposits_refused_after < agents[i].deposit_refusals(van.bundle_value, 0)
+        and pickup.refused_after + pickup.deposits_refused_after
+          < agents[i].all_refusals(van.bundle_value, 0)
+    }
+  }
+
+  // Nobody refuses more customers than they would with only the minimum that they got.
+  claim every i, pickup in result.pickups {
+    pickup.refused_after + pickup.deposits_refused_after
+      <= agents[i].all_refusals(van.bundle_value, result.plan.deliveries[i].for_minimum)
+  }
+
+  // Every bundle collected is part of a collection, and each was the best one at the time.
+  spec delivered = result.plan.deliveries.map(delivery => delivery.bundles)
+  spec net = held_after(delivered, :collect, result.collections)
+  claim every i, pickup in result.pickups { net.get(i) == delivered[i] - pickup.bundles }
+  claim are_all_best(result.collections, agents, van.bundle_value, :collect, delivered)
+
+  // No collection that would help is left out while there's room for it.
+  claim every i, pickup in result.pickups {
+    unused = collect - result.collected()
+    nothing_helps(agents[i], van.bundle_value, :collect, delivered[i] - pickup.bundles, unused)
+  }
+
+  bundle = van.bundle_value
+  made = plan(agents, van, count_deposits: true)
+  given = made.deliveries.map(delivery => delivery.bundles)
+  var held = copy given
+  collections = award(agents, bundle, :collect, collect, edit held)
+  pickups = List.filled_by(agents.size, i => pickup_for(agents[i], bundle, given[i], held[i]))
+  Trip { plan: made, allowed: collect, pickups, collections }
 }
 
 // As much of the agent's minimum as they can pay for.
@@ -143,6 +222,18 @@ fn delivery_for(agent: Agent, bundle: BundleValue, bundles: Int, for_minimum: In
   }
 }
 
+fn pickup_for(agent: Agent, bundle: BundleValue, given: Int, held: Int) -> Pickup {
+  require agent.can_trade(bundle, held) and (held == given or (given == 0 and held < 0))
+
+  after = agent.replay(bundle, held)
+  Pickup {
+    bundles: given - held,
+    cash: bundle * (given - held),
+    refused_after: after.withdrawals,
+    deposits_refused_after: after.deposits,
+  }
+}
+
 // The delivery's name and figures are the right ones for this agent and its number of bundles.
 spec fn describes(delivery: Delivery, agent: Agent, bundle: BundleValue) -> Bool {
   Shortfall { cannot_pay, van_empty } = delivery.shortfall
@@ -159,3 +250,13 @@ spec fn describes(delivery: Delivery, agent: Agent, bundle: BundleValue) -> Bool
 }
 
 spec fn Plan.minimums(self) -> [Int] { @deliveries.map(delivery => delivery.for_minimum) }
+
+// The pickup's figures are the right ones for this agent, who is `given` that many bundles.
+spec fn describes_pickup(pickup: Pickup, agent: Agent, bundle: BundleValue, given: Int) -> Bool {
+  pickup.bundles >= 0
+    and pickup.cash.units == pickup.bundles * bundle.units
+    and pickup.refused_after == agent.refusals(bundle, given - pickup.bundles)
+    and pickup.deposits_refused_after == agent.deposit_refusals(bundle, given - pickup.bundles)
+}
+
+spec fn Trip.collected(self) -> Int { @pickups.sum(pickup => pickup.bundles) }

@@ -1,6 +1,8 @@
 import random
 import ./src/helpers { kiosk }
-import ./src/model { ModelAgent, model_bundle, model_plan, random_agent, random_unit }
+import ./src/model {
+  ModelAgent, model_bundle, model_plan, model_trip, random_agent, random_agent_or_town, random_unit,
+}
 
 // Plans with bundles of 100, and returns each agent's bundles and the number kept back.
 fn shares(agents: [Agent], bundles: Size) -> (List<Int>, Int) {
@@ -101,5 +103,42 @@ test "plans agree with the model" (seed: u64) {
     expect made.deliveries == model.agents.map(agent => expected_delivery(agent, unit))
     expect made.awards.map(each => (Int(each.agent), each.lot.bundles, each.lot.gain))
       == model.awards.map(each => (each.agent, each.bundles, each.gain))
+  }
+}
+
+test "collected bundles go back to the depot, and not to an agent who needs them" {
+  agents = [kiosk(0, 900, [-50]), kiosk(300, 0, [150])]
+  trip = plan_trip(agents, Van { bundles: 0, bundle_value: 100 }, collect: 9)
+  expect trip.plan.deliveries.map(delivery => delivery.bundles) == [0, 0]
+  expect trip.plan.kept_back == 0
+  expect trip.pickups == [
+    Pickup { bundles: 0, cash: 0, refused_after: 1, deposits_refused_after: 0 },
+    Pickup { bundles: 2, cash: 200, refused_after: 0, deposits_refused_after: 0 },
+  ]
+  expect trip.collections == [Award { agent: 1, lot: Lot { bundles: 2, gain: 1 } }]
+}
+
+test "trips agree with the model" (seed: u64) {
+  var rng = random.new(seed)
+  drawn = List.filled_by(rng.below(7), i => random_agent_or_town(edit rng, "kiosk {i}"))
+  unit = random_unit(edit rng)
+  agents = drawn.map(agent => agent.as_agent(unit))
+  van = Van { bundles: rng.below(20), bundle_value: Money.units(model_bundle * unit) }
+  delivered = model_plan(drawn, van.bundles, count_deposits: true)
+
+  for allowed in 0..15 {
+    model = model_trip(drawn, van.bundles, allowed)
+    trip = plan_trip(agents, van, allowed)
+    expect trip.plan.kept_back == delivered.kept_back
+    expect trip.plan.deliveries == delivered.agents.map(agent => expected_delivery(agent, unit))
+    expect trip.pickups == model.agents.map(agent => Pickup {
+      bundles: agent.collected,
+      cash: Money.units(agent.collected * model_bundle * unit),
+      refused_after: agent.refused_with(0),
+      deposits_refused_after: agent.deposits_after(),
+    })
+
+    expect trip.collections.map(each => (Int(each.agent), each.lot.bundles, each.lot.gain))
+      == model.collections.map(each => (each.agent, each.bundles, each.gain))
   }
 }

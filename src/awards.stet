@@ -1,41 +1,47 @@
-// Giving out the bundles that are left after the minimums.
+// Giving out the bundles that are left after the minimums, and choosing those to collect.
 import ./lots { Goal, Lot, gain, helps, is_smallest_helpful, nothing_helps, smallest_helpful }
 import ./replay { Agent, BundleValue }
 
 // `agent` is a position in the list of agents.
 pub data Award { agent: Size, lot: Lot }
 
-// Adds to the bundles that each agent has `held` until the van is empty or nothing in it would
-// help anyone. Returns the awards in the order that they were made.
+// Adds to the bundles that each agent has `held`, or collects from them, until `limit` have moved
+// or no more would help anyone. Returns the awards in the order that they were made.
 pub fn award(
   agents: [Agent],
   bundle: BundleValue,
   goal: Goal,
-  loaded: Size,
+  limit: Size,
   edit held: List<Int>,
 ) -> List<Award> {
-  require held.size == agents.size and held.sum() <= loaded
-  require every i in 0..agents.size { 0 <= held[i] <= agents[i].affordable(bundle) }
-  claim held.size == agents.size and held.sum() <= loaded
-  claim every i in 0..agents.size { held[i] <= agents[i].affordable(bundle) }
-  claim held == held_after(old held, result)
+  require held.size == agents.size
+  require every i in 0..agents.size { agents[i].can_trade(bundle, held[i]) }
+  claim held.size == agents.size and 0 <= moved(goal, (old held).sum(), held.sum()) <= limit
+  claim every i in 0..agents.size { agents[i].can_trade(bundle, held[i]) }
+  claim held == held_after(old held, goal, result)
   claim are_all_best(result, agents, bundle, goal, old held)
   claim every i in 0..agents.size {
-    is_worth_buying(agents[i], bundle, goal, (old held)[i], held[i])
+    is_worth_trading(agents[i], bundle, goal, (old held)[i], held[i])
   }
 
   claim every i in 0..agents.size {
-    nothing_helps(agents[i], bundle, goal, held[i], loaded - held.sum())
+    nothing_helps(
+      agents[i],
+      bundle,
+      goal,
+      held[i],
+      limit - moved(goal, (old held).sum(), held.sum()),
+    )
   }
 
-  var left = loaded - held.sum(), awards = List<Award>()
+  var left: Int = limit, awards = List<Award>()
 
   // Replays are the slow part, so each agent's next lot is kept until they win it.
   var offers =
     List.filled_by(agents.size, i => smallest_helpful(agents[i], bundle, goal, held[i], left))
   loop {
-    invariant left >= 0 and held.sum() + left == loaded
-    invariant every i in 0..agents.size { 0 <= held[i] <= agents[i].affordable(bundle) }
+    invariant left >= 0 and moved(goal, (old held).sum(), held.sum()) + left == limit
+    invariant every i in 0..agents.size { agents[i].can_trade(bundle, held[i]) }
 
     invariant every i in 0..agents.size {
       is_smallest_helpful(offers[i], agents[i], bundle, goal, held[i], left)
@@ -43,7 +49,7 @@ pub fn award(
 
     best = best_offer(offers, left) else break
     winner = best.agent
-    held[winner] += best.lot.bundles
+    held[winner] += goal.signed(best.lot.bundles)
     left -= best.lot.bundles
     offers[winner] = smallest_helpful(agents[winner], bundle, goal, held[winner], left)
     awards.push(best)
@@ -52,7 +58,7 @@ pub fn award(
   awards
 }
 
-// Of the lots that the van can still supply, picks the smallest, then the one with the greatest
+// Of the lots that still fit in what's `left`, picks the smallest, then the one with the greatest
 // gain, and then the first.
 fn best_offer(offers: [Lot?], left: Int) -> Award? {
   claim leads(result, offers, offers.size, left)
@@ -88,15 +94,21 @@ spec fn leads(best: Award?, offers: [Lot?], count: Int, left: Int) -> Bool {
     }
 }
 
-// Any bundles beyond `before` help the agent, taken all together.
-pub spec fn is_worth_buying(
+// The bundles that were delivered, or collected, in going from `before` to `after`.
+pub spec fn moved(goal: Goal, before: Int, after: Int) -> Int {
+  if goal is :collect { before - after } else { after - before }
+}
+
+// Any bundles that have moved since `before` help the agent, taken all together.
+pub spec fn is_worth_trading(
   agent: Agent,
   bundle: BundleValue,
   goal: Goal,
   before: Int,
   after: Int,
 ) -> Bool {
-  after == before or (after > before and helps(agent, bundle, goal, before, after - before))
+  bundles = moved(goal, before, after)
+  bundles == 0 or (bundles > 0 and helps(agent, bundle, goal, before, bundles))
 }
 
 // The award helps its agent by as much as it says. Fewer bundles would help nobody, the same
@@ -134,12 +146,15 @@ pub spec fn are_all_best(
   last = awards.last() else return true
   earlier = awards[..awards.size - 1]
   are_all_best(earlier, agents, bundle, goal, start)
-    and is_best(last, agents, bundle, goal, held_after(start, earlier))
+    and is_best(last, agents, bundle, goal, held_after(start, goal, earlier))
 }
 
-pub spec fn held_after(start: [Int], awards: [Award]) -> [Int] {
+pub spec fn held_after(start: [Int], goal: Goal, awards: [Award]) -> [Int] {
   last = awards.last() else return start
-  before = held_after(start, awards[..awards.size - 1])
+  before = held_after(start, goal, awards[..awards.size - 1])
   had = before.get(last.agent) else return before
-  before.with_item_at(last.agent, had + last.lot.bundles)
+  before.with_item_at(
+    last.agent,
+    had + if goal is :collect { -last.lot.bundles } else { last.lot.bundles },
+  )
 }

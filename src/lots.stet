@@ -1,15 +1,17 @@
-// What more cash would do for one agent, who has been given `held` bundles so far.
+// What more cash, or less, would do for one agent. `held` is the bundles that they've been given so
+// far, and is negative if bundles have been collected from them.
 import ./replay { Agent, BundleValue, Refused }
 
 pub type Goal =
   | deliver_for_withdrawals  // fewer refused withdrawals, whatever happens to deposits
   | deliver_for_all          // fewer refused withdrawals, and fewer refusals in all
+  | collect                  // fewer refused deposits, and fewer refusals in all
 
-// Bundles that are given together, and the number of refusals that they prevent.
+// Bundles that are given or collected together, and the number of refusals that they prevent.
 pub data Lot { bundles: Int, gain: Int }
 
 // Finds the fewest further bundles, out of those `left`, that would help the agent. That's usually
-// one, but a withdrawal that's larger than a bundle can take several.
+// one, but a request that's larger than a bundle can take several.
 pub fn smallest_helpful(
   agent: Agent,
   bundle: BundleValue,
@@ -17,21 +19,41 @@ pub fn smallest_helpful(
   held: Int,
   left: Int,
 ) -> Lot? {
-  require 0 <= held <= agent.affordable(bundle)
+  require agent.can_trade(bundle, held)
   claim is_smallest_helpful(result, agent, bundle, goal, held, left)
 
   before = agent.replay(bundle, held)
-  if before.withdrawals == 0 { return none }
+  if goal.targeted(before) == 0 { return none }
 
-  for bundles in 1..=min(left, agent.affordable(bundle) - held) {
-    after = agent.replay(bundle, held + bundles)
+  for bundles in 1..=min(left, room(agent, bundle, goal, held)) {
+    after = agent.replay(bundle, held + goal.signed(bundles))
     prevented = goal.counted(before) - goal.counted(after)
-    if prevented > 0 and after.withdrawals < before.withdrawals {
+    if prevented > 0 and goal.targeted(after) < goal.targeted(before) {
       return Lot { bundles, gain: prevented }
     }
   }
 
   none
+}
+
+// The most further bundles that the agent may be given, or may hand over.
+fn room(agent: Agent, bundle: BundleValue, goal: Goal, held: Int) -> Int {
+  require agent.can_trade(bundle, held)
+
+  if goal is not :collect { return agent.affordable(bundle) - held }
+  if held > 0 or agent.minimum > 0 { 0 } else { agent.bundles_in_till(bundle) + held }
+}
+
+// What moving that many bundles adds to `held`.
+pub fn Goal.signed(self, bundles: Int) -> Int {
+  require bundles >= 0
+
+  if self is :collect { -bundles } else { bundles }
+}
+
+// The refusals that a lot has to lower, whatever its gain.
+fn Goal.targeted(self, refused: Refused) -> Int {
+  if self is :collect { refused.deposits } else { refused.withdrawals }
 }
 
 // The refusals that a gain is measured in.
@@ -43,14 +65,23 @@ pub spec fn gain(agent: Agent, bundle: BundleValue, goal: Goal, held: Int, more:
   match goal {
     :deliver_for_withdrawals => agent.refusals(bundle, held) - agent.refusals(bundle, held + more)
     :deliver_for_all => agent.all_refusals(bundle, held) - agent.all_refusals(bundle, held + more)
+    :collect => agent.all_refusals(bundle, held) - agent.all_refusals(bundle, held - more)
   }
 }
 
-// The agent can pay for `more` bundles, would gain by them, and would refuse fewer withdrawals.
+// The agent may trade `more` bundles, and would gain by it. A delivery also has to lower their
+// refused withdrawals, and a collection their refused deposits.
 pub spec fn helps(agent: Agent, bundle: BundleValue, goal: Goal, held: Int, more: Int) -> Bool {
-  held + more <= agent.affordable(bundle)
-    and gain(agent, bundle, goal, held, more) > 0
-    and agent.refusals(bundle, held + more) < agent.refusals(bundle, held)
+  gain(agent, bundle, goal, held, more) > 0
+    and if goal is :collect {
+      held <= 0
+        and agent.minimum == 0
+        and more - held <= agent.bundles_in_till(bundle)
+        and agent.deposit_refusals(bundle, held - more) < agent.deposit_refusals(bundle, held)
+    } else {
+      held + more <= agent.affordable(bundle)
+        and agent.refusals(bundle, held + more) < agent.refusals(bundle, held)
+    }
 }
 
 pub spec fn nothing_helps(

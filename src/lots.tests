@@ -40,3 +40,21 @@ test "when deposits count, a lot has to lower both the total and the refused wit
   expect [0, 1].map(bundles => saves_deposits.replay(100, bundles).total()) == [3, 2]
   expect smallest_helpful(saves_deposits, 100, :deliver_for_all, held: 0, left: 9) is none
 }
+
+test "a collection is judged from what's been collected so far, and has to be in the till" {
+  agent = kiosk(399.99, 0, [50, 50, 200, 100])
+  expect smallest_helpful(agent, 100, :collect, held: 0, left: 9) == Lot { bundles: 1, gain: 2 }
+  expect smallest_helpful(agent, 100, :collect, held: -1, left: 9) == Lot { bundles: 1, gain: 1 }
+  expect smallest_helpful(agent, 100, :collect, held: -2, left: 9) is none
+}
+
+test "nothing is collected from an agent who has a delivery or a minimum" {
+  expect smallest_helpful(kiosk(500, 100, [50]), 100, :collect, held: 1, left: 9) is none
+  expect smallest_helpful(kiosk(500, 0, [50], minimum: 1), 100, :collect, held: 0, left: 9) is none
+}
+
+test "a collection that only saves withdrawals doesn't help" {
+  agent = kiosk(150, 0, [-150, -20, -20, 999])
+  expect [0, -1].map(bundles => agent.replay(100, bundles).total()) == [3, 2]
+  expect smallest_helpful(agent, 100, :collect, held: 0, left: 9) is none
+}

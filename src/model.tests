@@ -12,10 +12,17 @@ pub data ModelAgent {
   days: List<List<Int>>,
   bundles: Int = 0,
   for_minimum: Int = 0,
+  collected: Int = 0,
 }
 
 pub data ModelAward { agent: Int, bundles: Int, gain: Int }
-pub data ModelPlan { agents: List<ModelAgent>, kept_back: Int, awards: List<ModelAward> }
+
+pub data ModelPlan {
+  agents: List<ModelAgent>,
+  kept_back: Int,
+  awards: List<ModelAward>,
+  collections: List<ModelAward> = [],
+}
 
 pub const model_bundle = 10
 
@@ -23,7 +30,7 @@ fn ModelAgent.can_buy(self, more: Int) -> Bool { (@bundles + more) * model_bundl
 
 // The requests that are turned away with `more` bundles than the agent has.
 pub fn ModelAgent.turned_away(self, more: Int) -> List<Int> {
-  top_up = (@bundles + more) * model_bundle
+  top_up = (@bundles - @collected + more) * model_bundle
   var refused = List<Int>()
   for requests in @days {
     var cash = @cash + top_up, balance = @balance - top_up
@@ -41,8 +48,12 @@ pub fn ModelAgent.turned_away(self, more: Int) -> List<Int> {
 }
 
 pub fn ModelAgent.refused_with(self, more: Int) -> Int { @turned_away(more).count(x => x < 0) }
-pub fn ModelAgent.refused_before(self) -> Int { @refused_with(-@bundles) }
-pub fn ModelAgent.deposits_before(self) -> Int { @turned_away(-@bundles).count(x => x > 0) }
+pub fn ModelAgent.refused_before(self) -> Int { @refused_with(@collected - @bundles) }
+
+pub fn ModelAgent.deposits_before(self) -> Int {
+  @turned_away(@collected - @bundles).count(x => x > 0)
+}
+
 pub fn ModelAgent.deposits_after(self) -> Int { @turned_away(0).count(x => x > 0) }
 
 // How many of the minimum's bundles are beyond the balance.
@@ -87,11 +98,43 @@ pub fn model_plan(drawn: [ModelAgent], loaded: Int, count_deposits: Bool = false
   ModelPlan { agents, kept_back: left, awards }
 }
 
+// What collecting a lot would gain, or 0 if it isn't allowed or doesn't help.
+fn ModelAgent.gain_from_selling(self, lot: Int) -> Int {
+  if @bundles > 0 or @minimum > 0 or (@collected + lot) * model_bundle > @cash { return 0 }
+  if @turned_away(-lot).count(x => x > 0) >= @deposits_after() { return 0 }
+  max(@turned_away(0).size - @turned_away(-lot).size, 0)
+}
+
+pub fn model_trip(drawn: [ModelAgent], loaded: Int, allowed: Int) -> ModelPlan {
+  var trip = model_plan(drawn, loaded, count_deposits: true), lot = 1
+  while trip.agents.sum(agent => agent.collected) + lot <= allowed {
+    gains = trip.agents.map(agent => agent.gain_from_selling(lot))
+    if gains.find_where(gain => gain > 0 and gain == gains.max()) is some(winner) {
+      trip.agents[winner].collected += lot
+      trip.collections.push(ModelAward { agent: winner, bundles: lot, gain: gains[winner] })
+      lot = 1
+    } else {
+      lot += 1
+    }
+  }
+
+  trip
+}
+
 // Amounts are close to a bundle's value, so that ties, lots and empty balances are all common.
 pub fn random_agent(edit rng: Rng, name: Str) -> ModelAgent {
   days = List.filled_by(rng.below(4), _ => List.filled_by(rng.below(9), _ => rng.below(45) - 30))
   minimum = if rng.below(3) == 0 { rng.below(5) } else { 0 }
   ModelAgent { name, cash: rng.below(20), balance: rng.below(90), minimum, days }
+}
+
+// Half of these are town kiosks, with much cash, little balance and mostly deposits.
+pub fn random_agent_or_town(edit rng: Rng, name: Str) -> ModelAgent {
+  agent = random_agent(edit rng, name)
+  if rng.chance(0.5) { return agent }
+
+  days = agent.days.map(changes => changes.map(change => -change))
+  ModelAgent { ..agent, cash: agent.balance, balance: agent.cash, days }
 }
 
 // Returns what one of the model's units stands for, in hundredths.

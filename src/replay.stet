@@ -1,4 +1,4 @@
-// An agent's kiosk, and the replay of its past days with a top-up.
+// An agent's kiosk, and the replay of its past days with a top-up or a collection.
 
 pub type Money = Decimal(2)
 
@@ -33,12 +33,25 @@ pub fn Agent.affordable(self, bundle: BundleValue) -> Int {
   @balance.units / bundle.units
 }
 
+// The whole bundles that the agent's present cash would make.
+pub fn Agent.bundles_in_till(self, bundle: BundleValue) -> Int {
+  claim result >= 0
+  claim result * bundle.units <= @cash.units < (result + 1) * bundle.units
+
+  @cash.units / bundle.units
+}
+
+// The agent could buy that many bundles or, if it's negative, hand them over.
+pub fn Agent.can_trade(self, bundle: BundleValue, bundles: Int) -> Bool {
+  -@bundles_in_till(bundle) <= bundles <= @affordable(bundle)
+}
+
 // How many requests the agent would refuse if they bought `bundles` and then had each past day
-// over again. Every day starts from the same till.
+// over again. A negative number is handed over instead. Every day starts from the same till.
 //
 // More cash can mean more refusals, since it may let one large withdrawal empty the till.
 pub fn Agent.replay(self, bundle: BundleValue, bundles: Int) -> Refused {
-  require 0 <= bundles <= @affordable(bundle)
+  require @can_trade(bundle, bundles)
   claim result.withdrawals == @refusals(bundle, bundles)
   claim result.deposits == @deposit_refusals(bundle, bundles)
 

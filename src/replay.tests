@@ -46,6 +46,13 @@ test "each bundle leaves less balance for deposits, on every day" {
   expect [0, 1, 2].map(bundles => agent.replay(100, bundles).deposits) == [0, 1, 3]
 }
 
+test "a collection turns cash into balance, and may take all of it" {
+  agent = Agent { name: "Ada", cash: 200, balance: 0, days: [day([100, 100]), day([-1])] }
+  expect agent.replay(100, -1) == Refused { withdrawals: 0, deposits: 1 }
+  expect agent.replay(100, -2) == Refused { withdrawals: 1, deposits: 0 }
+  expect kiosk(199.99, 0, []).bundles_in_till(100) == 1
+}
+
 test "each day starts from the present till" {
   agent = Agent { name: "Ada", cash: 100, balance: 100, days: [day([-100]), day([-100, -100])] }
   expect agent.replay(100, 0).withdrawals == 1
@@ -62,4 +69,5 @@ test "the largest amounts don't overflow" {
   agent = kiosk(amount, amount, [most, -most, -most, -most, most, most])
   expect agent.replay(amount, 1).withdrawals == 1
   expect agent.replay(0.01, agent.affordable(0.01)).withdrawals == 1
+  expect agent.replay(0.01, -agent.bundles_in_till(0.01)).withdrawals == 2
 }
