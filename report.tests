@@ -67,3 +67,28 @@ test "a name can't add a line below the totals" {
   expect list.lines().last()
     == "Ada\u{fffd}Bo would refuse more customers in all: 1 before, 2 after."
 }
+
+test "a trip's list adds the collections, and still names a minimum that does harm" {
+  hill = Agent { ..kiosk(0, 1000, [-1, 5, 5], minimum: 1), name: "Hill" }
+  town = Agent { ..kiosk(2000, 0, [1500, -1]), name: "Town" }
+  trip = kiosk_cash.plan_trip([hill, town], Van { bundles: 1, bundle_value: 1000 }, collect: 1000)
+  expect trip_list(trip) == """
+    Agent  Bundles      Cash  Collect  Collected cash  Withdrawals refused  After  Deposits refused  After  Minimum
+    Hill         1  1,000.00        0            0.00                    1      0                 0      2  1
+    Town         0      0.00        2        2,000.00                    0      0                 1      0
+
+    Bundles: 1 delivered, 0 kept back.
+    Bundles collected: 2 of 1000 allowed.
+    Withdrawals refused in the replay: 1 before, 0 after.
+    Deposits refused in the replay: 1 before, 2 after.
+    Hill would refuse more customers in all: 1 before, 2 after.
+
+    """
+  expect trip_explanation(trip) == """
+    Nothing was awarded beyond the minimums.
+
+    Collection  Agent  Bundles  Refusals prevented
+             1  Town         2                   1
+
+    """
+}
