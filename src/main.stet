@@ -1,4 +1,5 @@
-// kiosk-cash AGENTS REQUESTS --bundles N --bundle-value AMOUNT [--count-deposits] [--explain]
+// kiosk-cash AGENTS REQUESTS --bundles N --bundle-value AMOUNT [--count-deposits] [--collect N]
+//   [--explain]
 import cli
 import io
 import system
@@ -16,7 +17,8 @@ data Options {
   bundles: Size,  // how many bundles are loaded
   bundle_value: WrittenBundle,  // the cash in each bundle
   count_deposits: Bool,  // award cash only where it also lowers the total of all refusals
-  explain: Bool,  // also list the awards beyond the minimums, in order
+  collect: Size?,  // also buy up to N bundles of surplus cash, which turns on --count-deposits
+  explain: Bool,  // also list the awards beyond the minimums, and any collections, in order
 }
 
 Options is cli.Cli {
@@ -51,19 +53,26 @@ fn read_sheet<E: Shown>(path: Path, parse: fn(Str) -> List<Agent> fails E) -> Li
   parse(sheet) catch e { fail InputError { message: "{path}: {e}" } }
 }
 
+fn output_for(agents: [Agent], options: Options) -> Text {
+  van = Van { bundles: options.bundles, bundle_value: options.bundle_value.value }
+  if options.collect is some(allowed) {
+    trip = kiosk_cash.plan_trip(agents, van, allowed)
+    return report.trip_list(trip)
+      + if options.explain { "\n" + report.trip_explanation(trip) } else { "" }
+  }
+
+  plan = kiosk_cash.plan(agents, van, options.count_deposits)
+  report.delivery_list(plan) + if options.explain { "\n" + report.explanation(plan) } else { "" }
+}
+
 fn main() -> u8 {
   options = cli.read<Options>("kiosk-cash") catch e { return cli.report(e) }
   agents = load(options) catch e {
     return io.report(2, "kiosk-cash: {system.unquoted_line(e.message)}")
   }
 
-  van = Van { bundles: options.bundles, bundle_value: options.bundle_value.value }
-  plan = kiosk_cash.plan(agents, van, options.count_deposits)
-  var output = report.delivery_list(plan)
-  if options.explain { output.add("\n" + report.explanation(plan)) }
-
   // With `with_stdout` or a print, a closed pipe would end the program with no message.
-  io.write_stdout(output) catch e {
+  io.write_stdout(output_for(agents, options)) catch e {
     return io.report(3, "kiosk-cash: the output is incomplete: {e}")
   }
 

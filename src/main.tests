@@ -2,7 +2,10 @@
 import random
 import server/scenarios { CommandResult, run_command, start_command, write_file }
 import ./drawn_sheets { agents_sheet, names, requests_sheet }
-import ./model { ModelAgent, ModelPlan, model_bundle, model_plan, random_agent, random_unit }
+import ./model {
+  ModelAgent, ModelAward, ModelPlan, model_bundle, model_plan, model_trip, random_agent,
+  random_agent_or_town, random_unit,
+}
 
 const sample_agents: Str = embed "../sample/agents.csv"
 const sample_requests: Str = embed "../sample/requests.csv"
@@ -97,9 +100,14 @@ fn money_text(hundredths: Int) -> Text {
   "{(hundredths / 100).with_commas()}.{(hundredths % 100).zero_pad(2)}"
 }
 
-fn expected_row(agent: ModelAgent, unit: Int) -> Text {
+fn expected_row(agent: ModelAgent, unit: Int, is_collecting: Bool) -> Text {
   cash = money_text(agent.bundles * model_bundle * unit)
-  var row = "{agent.name}|{agent.bundles}|{cash}|{agent.refused_before()}|{agent.refused_with(0)}"
+  var row = "{agent.name}|{agent.bundles}|{cash}"
+  if is_collecting {
+    row.add("|{agent.collected}|{money_text(agent.collected * model_bundle * unit)}")
+  }
+
+  row.add("|{agent.refused_before()}|{agent.refused_with(0)}")
   row.add("|{agent.deposits_before()}|{agent.deposits_after()}")
   if agent.minimum > 0 { row.add("|{agent.minimum}") }
   if agent.cannot_pay() > 0 { row.add(", {agent.cannot_pay()} short (can't pay)") }
@@ -108,20 +116,28 @@ fn expected_row(agent: ModelAgent, unit: Int) -> Text {
 }
 
 fn expected_harm(agent: ModelAgent) -> Text {
-  before = agent.turned_away(-agent.bundles).size
+  before = agent.turned_away(agent.collected - agent.bundles).size
   after = agent.turned_away(0).size
   line = "{agent.name} would refuse more customers in all: {before} before, {after} after.\n"
   if after > before { line } else { "" }
 }
 
-fn expected_list(model: ModelPlan, loaded: Int, unit: Int) -> Text {
+fn expected_list(model: ModelPlan, loaded: Int, unit: Int, allowed: Int? = none) -> Text {
   before = model.agents.sum(agent => agent.refused_before())
   after = model.agents.sum(agent => agent.refused_with(0))
   deposits_before = model.agents.sum(agent => agent.deposits_before())
   deposits_after = model.agents.sum(agent => agent.deposits_after())
-  "Agent|Bundles|Cash|Withdrawals refused|After|Deposits refused|After|Minimum\n"
-    + model.agents.map(agent => expected_row(agent, unit)).join("")
+  collected = model.agents.sum(agent => agent.collected)
+  "Agent|Bundles|Cash|"
+    + (if allowed is none { "" } else { "Collect|Collected cash|" })
+    + "Withdrawals refused|After|Deposits refused|After|Minimum\n"
+    + model.agents.map(agent => expected_row(agent, unit, allowed is not none)).join("")
     + "\nBundles: {loaded - model.kept_back} delivered, {model.kept_back} kept back.\n"
+    + (if allowed is some(most) {
+      "Bundles collected: {collected} of {most} allowed.\n"
+    } else {
+      ""
+    })
     + "Withdrawals refused in the replay: {before} before, {after} after.\n"
     + "Deposits refused in the replay: {deposits_before} before, {deposits_after} after.\n"
     + model.agents.map(expected_harm).join("")
@@ -129,9 +145,17 @@ fn expected_list(model: ModelPlan, loaded: Int, unit: Int) -> Text {
 
 fn expected_awards(model: ModelPlan) -> Text {
   if model.awards.is_empty() { return "\nNothing was awarded beyond the minimums.\n" }
+  expected_lots("Award", model.awards, model)
+}
 
-  var text = "\nAward|Agent|Bundles|Refusals prevented\n"
-  for index, award in model.awards {
+fn expected_collections(model: ModelPlan) -> Text {
+  if model.collections.is_empty() { return "\nNothing was collected.\n" }
+  expected_lots("Collection", model.collections, model)
+}
+
+fn expected_lots(heading: Str, awards: [ModelAward], model: ModelPlan) -> Text {
+  var text = "\n{heading}|Agent|Bundles|Refusals prevented\n"
+  for index, award in awards {
     text.add("{index + 1}|{model.agents[award.agent].name}|{award.bundles}|{award.gain}\n")
   }
 
@@ -166,6 +190,31 @@ test "drawn sheets print the model's list and awards" (seed: u64) with scenarios
           expect CommandResult { ..ran, stdout: unpadded(ran.stdout) }
             == CommandResult { stdout: expected, stderr: warning }
         }
+      }
+    }
+  })
+}
+
+test "drawn sheets print the model's collections" (seed: u64) with scenarios {
+  var rng = random.new(seed)
+  drawn =
+    rng.sample(names, rng.between(0, names.size)).map(name => random_agent_or_town(edit rng, name))
+  unit = random_unit(edit rng)
+  agents = drawn.map(agent => agent.as_agent(unit))
+  loaded = rng.below(15)
+  bundle_value = money_text(model_bundle * unit).replace(",", "")
+  command = "agents requests --bundles {loaded} --bundle-value {bundle_value}"
+
+  scenarios.run(main, autostart: false, () => {
+    write_file("agents", agents_sheet(edit rng, agents))
+    write_file("requests", requests_sheet(edit rng, agents).sheet)
+    for allowed in [rng.below(3), rng.between(3, 20)] {
+      model = model_trip(drawn, loaded, allowed)
+      list = expected_list(model, loaded, unit, allowed)
+      explained = list + expected_awards(model) + expected_collections(model)
+      for (flag, expected) in [("", list), (" --count-deposits", list), (" --explain", explained)] {
+        ran = run_command("{command} --collect {allowed}{flag}")
+        expect ran.exit_code == 0 and unpadded(ran.stdout) == expected
       }
     }
   })
@@ -488,5 +537,201 @@ test "--count-deposits still meets a harmful minimum, and sells no cash just for
   scenarios.run(main, autostart: false, () => {
     expect run_on(agents, requests, "--bundles 5 --bundle-value 1000 --count-deposits --explain")
       == CommandResult { stdout: list }
+  })
+}
+
+test "--collect buys each bundle where it now helps most" with scenarios {
+  agents = "Market Gate,0,5000,\nBank Street,4000,0,\nTown Hall,3000,0,"
+  requests = """
+    agent,date,time,kind,amount
+    Market Gate,2027-01-04,09:00,withdrawal,600
+    Market Gate,2027-01-04,10:00,withdrawal,600
+    Bank Street,2027-01-04,09:00,deposit,500
+    Bank Street,2027-01-04,10:00,deposit,500
+    Bank Street,2027-01-04,11:00,deposit,500
+    Bank Street,2027-01-04,12:00,deposit,500
+    Bank Street,2027-01-04,13:00,deposit,500
+    Town Hall,2027-01-04,09:00,deposit,300
+    Town Hall,2027-01-04,10:00,deposit,300
+    Town Hall,2027-01-04,11:00,deposit,300
+    Town Hall,2027-01-04,12:00,deposit,900
+    """
+  list = """
+    Agent        Bundles      Cash  Collect  Collected cash  Withdrawals refused  After  Deposits refused  After  Minimum
+    Market Gate        2  2,000.00        0            0.00                    2      0                 0      0
+    Bank Street        0      0.00        2        2,000.00                    0      0                 5      1
+    Town Hall          0      0.00        1        1,000.00                    0      0                 4      1
+
+    Bundles: 2 delivered, 1 kept back.
+    Bundles collected: 3 of 3 allowed.
+    Withdrawals refused in the replay: 2 before, 0 after.
+    Deposits refused in the replay: 9 before, 2 after.
+
+    Award  Agent        Bundles  Refusals prevented
+        1  Market Gate        1                   1
+        2  Market Gate        1                   1
+
+    Collection  Agent        Bundles  Refusals prevented
+             1  Town Hall          1                   3
+             2  Bank Street        1                   2
+             3  Bank Street        1                   2
+
+    """
+  scenarios.run(main, autostart: false, () => {
+    expect run_on(agents, requests, "--bundles 3 --bundle-value 1000 --collect 3 --explain")
+      == CommandResult { stdout: list }
+  })
+}
+
+test "--collect passes over a minimum, a delivery and a till that's short of a bundle"
+    with scenarios {
+  agents = "Hill Village,3000,0,1\nAda,1000,1000,\nBo,999.99,0,\nCy,1000,0,0"
+  requests = """
+    agent,date,time,kind,amount
+    Hill Village,2027-01-04,09:00,deposit,400
+    Hill Village,2027-01-04,10:00,deposit,400
+    Ada,2027-01-04,09:00,withdrawal,1500
+    Ada,2027-01-05,09:00,withdrawal,1500
+    Ada,2027-01-06,09:00,deposit,1500
+    Bo,2027-01-04,09:00,deposit,400
+    Bo,2027-01-04,10:00,deposit,400
+    Cy,2027-01-04,09:00,deposit,1000
+    Cy,2027-01-04,10:00,deposit,500
+    """
+  list = """
+    Agent         Bundles      Cash  Collect  Collected cash  Withdrawals refused  After  Deposits refused  After  Minimum
+    Hill Village        0      0.00        0            0.00                    0      0                 2      2  1, 1 short (can't pay)
+    Ada                 1  1,000.00        0            0.00                    2      0                 1      1
+    Bo                  0      0.00        0            0.00                    0      0                 2      2
+    Cy                  0      0.00        1        1,000.00                    0      0                 2      1
+
+    Bundles: 1 delivered, 0 kept back.
+    Bundles collected: 1 of 9 allowed.
+    Withdrawals refused in the replay: 2 before, 0 after.
+    Deposits refused in the replay: 7 before, 6 after.
+
+    Award  Agent  Bundles  Refusals prevented
+        1  Ada          1                   2
+
+    Collection  Agent  Bundles  Refusals prevented
+             1  Cy           1                   1
+
+    """
+  scenarios.run(main, autostart: false, () => {
+    expect run_on(
+      agents,
+      requests,
+      "--bundles 1 --bundle-value 1000 --count-deposits --collect 9 --explain",
+    ) == CommandResult { stdout: list }
+  })
+}
+
+test "--collect takes the smallest lots first, and stops when none fits" with scenarios {
+  agents = "Market Gate,0,5000,\nAda,5000,0,\nBo,5000,0,\nCy,5000,0,"
+  requests = """
+    agent,date,time,kind,amount
+    Market Gate,2027-01-04,09:00,withdrawal,600
+    Ada,2027-01-04,09:00,deposit,2500
+    Ada,2027-01-05,09:00,deposit,2500
+    Ada,2027-01-06,09:00,deposit,2500
+    Bo,2027-01-04,09:00,deposit,1500
+    Bo,2027-01-05,09:00,deposit,1500
+    Cy,2027-01-04,09:00,deposit,700
+    """
+  list = """
+    Agent        Bundles  Cash  Collect  Collected cash  Withdrawals refused  After  Deposits refused  After  Minimum
+    Market Gate        0  0.00        0            0.00                    1      1                 0      0
+    Ada                0  0.00        0            0.00                    0      0                 3      3
+    Bo                 0  0.00        2        2,000.00                    0      0                 2      0
+    Cy                 0  0.00        1        1,000.00                    0      0                 1      0
+
+    Bundles: 0 delivered, 0 kept back.
+    Bundles collected: 3 of 5 allowed.
+    Withdrawals refused in the replay: 1 before, 1 after.
+    Deposits refused in the replay: 6 before, 3 after.
+
+    Nothing was awarded beyond the minimums.
+
+    Collection  Agent  Bundles  Refusals prevented
+             1  Cy           1                   1
+             2  Bo           2                   2
+
+    """
+  scenarios.run(main, autostart: false, () => {
+    expect run_on(agents, requests, "--bundles 0 --bundle-value 1000 --collect 5 --explain")
+      == CommandResult { stdout: list }
+  })
+}
+
+test "a collection has to lower both the total and the refused deposits" with scenarios {
+  agents = "Ada,1000,0,\nBo,1500,0,\nCy,2000,0,"
+  requests = """
+    agent,date,time,kind,amount
+    Ada,2027-01-04,09:00,deposit,500
+    Ada,2027-01-05,09:00,withdrawal,500
+    Bo,2027-01-04,09:00,withdrawal,1500
+    Bo,2027-01-04,10:00,withdrawal,200
+    Bo,2027-01-04,11:00,withdrawal,200
+    Cy,2027-01-04,09:00,deposit,300
+    Cy,2027-01-04,10:00,deposit,300
+    Cy,2027-01-04,11:00,deposit,300
+    Cy,2027-01-05,09:00,withdrawal,1500
+    """
+  list = """
+    Agent  Bundles  Cash  Collect  Collected cash  Withdrawals refused  After  Deposits refused  After  Minimum
+    Ada          0  0.00        0            0.00                    0      0                 1      1
+    Bo           0  0.00        0            0.00                    2      2                 0      0
+    Cy           0  0.00        1        1,000.00                    0      1                 3      0
+
+    Bundles: 0 delivered, 1 kept back.
+    Bundles collected: 1 of 4 allowed.
+    Withdrawals refused in the replay: 2 before, 3 after.
+    Deposits refused in the replay: 4 before, 1 after.
+
+    """
+  scenarios.run(main, autostart: false, () => {
+    expect run_on(agents, requests, "--bundles 1 --bundle-value 1000 --collect 4")
+      == CommandResult { stdout: list }
+  })
+}
+
+test "--collect 0 counts deposits, and shows that nothing was collected" with scenarios {
+  agents = "Ada,0,1000,\nBank Street,4000,0,"
+  requests = """
+    agent,date,time,kind,amount
+    Ada,2027-01-04,09:00,withdrawal,500
+    Ada,2027-01-05,09:00,deposit,400
+    Ada,2027-01-05,10:00,deposit,400
+    Bank Street,2027-01-04,09:00,deposit,500
+    """
+  list = """
+    Agent        Bundles  Cash  Collect  Collected cash  Withdrawals refused  After  Deposits refused  After  Minimum
+    Ada                0  0.00        0            0.00                    1      1                 0      0
+    Bank Street        0  0.00        0            0.00                    0      0                 1      1
+
+    Bundles: 0 delivered, 1 kept back.
+    Bundles collected: 0 of 0 allowed.
+    Withdrawals refused in the replay: 1 before, 1 after.
+    Deposits refused in the replay: 1 before, 1 after.
+
+    Nothing was awarded beyond the minimums.
+
+    Nothing was collected.
+
+    """
+  scenarios.run(main, autostart: false, () => {
+    expect run_on(agents, requests, "--bundles 1 --bundle-value 1000 --collect 0 --explain")
+      == CommandResult { stdout: list }
+  })
+}
+
+test "--collect takes only a whole number" with scenarios {
+  allowed = each("1.5", "-1", "many", "1e3", "1,000", "\"\"", "", "--explain")
+  requests = "agent,date,time,kind,amount\nBank Street,2027-01-04,09:00,deposit,500\n"
+  scenarios.run(main, autostart: false, () => {
+    options = "--bundles 1 --bundle-value 1000 --collect {allowed}"
+    ran = run_on("Bank Street,4000,0,", requests, options)
+    expect ran.exit_code == 2 and ran.stdout == ""
+    expect ran.stderr.lines()[0].contains("--collect")
   })
 }
