@@ -25,12 +25,27 @@ pub fn smallest_helpful(
   before = agent.replay(bundle, held)
   if goal.targeted(before) == 0 { return none }
 
-  for bundles in 1..=min(left, room(agent, bundle, goal, held)) {
-    after = agent.replay(bundle, held + goal.signed(bundles))
+  most = min(left, room(agent, bundle, goal, held))
+  var bundles = 1, previous = before
+  while bundles <= most {
+    invariant bundles >= 1 and nothing_helps(agent, bundle, goal, held, bundles - 1)
+
+    tried = held + goal.signed(bundles)
+    after = agent.replay(bundle, tried)
     prevented = goal.counted(before) - goal.counted(after)
     if prevented > 0 and goal.targeted(after) < goal.targeted(before) {
       return Lot { bundles, gain: prevented }
     }
+
+    // A rich agent may have thousands of lots in a row that change nothing. Finding where they end
+    // costs as much as a replay, so it waits for the first of them.
+    if after == previous {
+      leeway = agent.leeway(bundle, tried)
+      bundles += if goal is :collect { leeway.down } else { leeway.up }
+    }
+
+    previous = after
+    bundles += 1
   }
 
   none

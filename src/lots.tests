@@ -58,3 +58,14 @@ test "a collection that only saves withdrawals doesn't help" {
   expect [0, -1].map(bundles => agent.replay(100, bundles).total()) == [3, 2]
   expect smallest_helpful(agent, 100, :collect, held: 0, left: 9) is none
 }
+
+test "a lot is found beyond a trillion that change nothing" {
+  trillion = 1_000_000_000_000
+  rich = kiosk(1_000_000_000_000, 1_000_000_000_000, [])
+  for (goal, change) in [(Goal.deliver_for_all, -2 * trillion), (Goal.collect, 2 * trillion)] {
+    agent = Agent { ..rich, days: [day([change])] }
+    expect smallest_helpful(agent, 1, goal, held: 0, left: trillion)
+      == Lot { bundles: trillion, gain: 1 }
+    expect smallest_helpful(agent, 1, goal, held: 0, left: trillion - 1) is none
+  }
+}

@@ -94,6 +94,66 @@ fn replay_day(opening_cash: Money, opening_balance: Money, day: [Request]) -> Re
   Refused { withdrawals, deposits }
 }
 
+// How far a figure can go down, and up, with the same customers served.
+internal data Leeway { down: Int, up: Int }
+
+// The leeway in `bundles`, within which a replay needn't be made again.
+internal fn Agent.leeway(self, bundle: BundleValue, bundles: Int) -> Leeway {
+  require @can_trade(bundle, bundles)
+  claim 0 <= result.down <= 1 << 61 and 0 <= result.up <= 1 << 61
+  claim every other in bundles - result.down..=bundles + result.up {
+    @refusals(bundle, other) == @refusals(bundle, bundles)
+      and @deposit_refusals(bundle, other) == @deposit_refusals(bundle, bundles)
+  }
+
+  opening = @cash.units + bundles * bundle.units
+  funds = @cash.units + @balance.units
+  var down = opening, up = funds - opening
+  for day in @days {
+    that_day = day_leeway(opening, funds, day)
+    (down, up) = (min(down, that_day.down), min(up, that_day.up))
+  }
+
+  Leeway { down: down / bundle.units, up: up / bundle.units }
+}
+
+// The leeway in a day's opening cash, in hundredths.
+fn day_leeway(opening: Int, funds: Int, day: [Request]) -> Leeway {
+  require 0 <= opening <= funds <= 1 << 61
+  claim result.down >= 0 and result.up >= 0
+  claim every other in opening - result.down..=opening + result.up {
+    refuses_alike(opening, other, funds, day)
+  }
+
+  var cash = opening, down = opening, up = funds - opening
+  for at, request in day {
+    invariant cash == cash_after(opening, funds, day[..at])
+      and 0 <= down <= cash
+      and 0 <= up <= funds - cash
+    invariant every other in opening - down..=opening + up {
+      cash_after(other, funds, day[..at]) == cash + other - opening
+        and refuses_alike(opening, other, funds, day[..at])
+    }
+
+    after = cash
+      + if request.kind is :deposit { request.amount.units } else { -request.amount.units }
+    if after < 0 {
+      up = min(up, -after - 1)
+    } else if after > funds {
+      down = min(down, after - funds - 1)
+    } else {
+      (cash, down, up) = (after, min(down, after), min(up, funds - after))
+    }
+  }
+
+  Leeway { down, up }
+}
+
+spec fn refuses_alike(opening: Int, other: Int, funds: Int, day: [Request]) -> Bool {
+  refused_in(other, funds, day) == refused_in(opening, funds, day)
+    and deposits_refused_in(other, funds, day) == deposits_refused_in(opening, funds, day)
+}
+
 // The withdrawals that `replay` refuses, for claims. Amounts here are in hundredths.
 pub spec fn Agent.refusals(self, bundle: BundleValue, bundles: Int) -> Int {
   claim result >= 0

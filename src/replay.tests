@@ -71,3 +71,9 @@ test "the largest amounts don't overflow" {
   expect agent.replay(0.01, agent.affordable(0.01)).withdrawals == 1
   expect agent.replay(0.01, -agent.bundles_in_till(0.01)).withdrawals == 2
 }
+
+test "a leeway ends just before a customer would be treated differently" {
+  expect kiosk(900, 900, [-1200]).leeway(100, 0) == Leeway { down: 9, up: 2 }
+  expect kiosk(900, 900, [1200]).leeway(100, 0) == Leeway { down: 2, up: 9 }
+  expect kiosk(900, 900, [-600, 1100]).leeway(100, 1) == Leeway { down: 4, up: 3 }
+}
