@@ -109,9 +109,22 @@ internal fn Agent.leeway(self, bundle: BundleValue, bundles: Int) -> Leeway {
   opening = @cash.units + bundles * bundle.units
   funds = @cash.units + @balance.units
   var down = opening, up = funds - opening
-  for day in @days {
+  for at, day in @days {
+    invariant 0 <= down <= opening and 0 <= up <= funds - opening
+    invariant every other in opening - down..=opening + up {
+      every past in @days[..at] { refuses_alike(opening, other, funds, past) }
+    }
+
     that_day = day_leeway(opening, funds, day)
     (down, up) = (min(down, that_day.down), min(up, that_day.up))
+  }
+
+  prove every other in bundles - down / bundle.units..=bundles + up / bundle.units {
+    @refusals(bundle, other) == @refusals(bundle, bundles)
+      and @deposit_refusals(bundle, other) == @deposit_refusals(bundle, bundles)
+  } by {
+    prove opening - down <= @cash.units + other * bundle.units <= opening + up
+    totals_alike(opening, @cash.units + other * bundle.units, funds, @days)
   }
 
   Leeway { down: down / bundle.units, up: up / bundle.units }
@@ -152,6 +165,16 @@ fn day_leeway(opening: Int, funds: Int, day: [Request]) -> Leeway {
 spec fn refuses_alike(opening: Int, other: Int, funds: Int, day: [Request]) -> Bool {
   refused_in(other, funds, day) == refused_in(opening, funds, day)
     and deposits_refused_in(other, funds, day) == deposits_refused_in(opening, funds, day)
+}
+
+proof fn totals_alike(opening: Int, other: Int, funds: Int, days: [Day]) {
+  require every day in days { refuses_alike(opening, other, funds, day) }
+  claim days.sum(day => refused_in(other, funds, day))
+    == days.sum(day => refused_in(opening, funds, day))
+  claim days.sum(day => deposits_refused_in(other, funds, day))
+    == days.sum(day => deposits_refused_in(opening, funds, day))
+
+  if not days.is_empty() { totals_alike(opening, other, funds, days[..days.size - 1]) }
 }
 
 // The withdrawals that `replay` refuses, for claims. Amounts here are in hundredths.
