@@ -123,7 +123,6 @@ internal fn Agent.leeway(self, bundle: BundleValue, bundles: Int) -> Leeway {
     @refusals(bundle, other) == @refusals(bundle, bundles)
       and @deposit_refusals(bundle, other) == @deposit_refusals(bundle, bundles)
   } by {
-    prove opening - down <= @cash.units + other * bundle.units <= opening + up
     totals_alike(opening, @cash.units + other * bundle.units, funds, @days)
   }
 
