@@ -24,3 +24,24 @@ fn main() {
 END
 stet run src/main.stet > list
 diff "$project/sample/plan.txt" list
+
+# A caller may list every field of a plan or a delivery, and may ask for either option.
+cat > src/main.stet <<'END'
+import distributor/kiosk_cash { Agent, Day, Delivery, Plan, Request, Van }
+
+fn main() {
+  monday: Day = [Request { kind: :deposit, amount: 1500 }]
+  agents = [Agent { name: "Town", cash: 5000, balance: 0, days: [monday] }]
+  van = Van { bundles: 3, bundle_value: 1000 }
+  Plan { deliveries, kept_back, awards: _ } = kiosk_cash.plan(agents, van, count_deposits: true)
+  Delivery {
+    agent, bundles, cash: _, for_minimum: _, shortfall: _, refused_before: _, refused_after: _,
+    deposits_refused_before: _, deposits_refused_after: _,
+  } = deliveries[0]
+
+  trip = kiosk_cash.plan_trip(agents, van, collect: 4)
+  Console.print("{agent} {bundles} {kept_back} {trip.pickups[0].cash} {trip.collections.size}")
+}
+END
+stet run src/main.stet > figures
+echo "Town 0 3 2000.00 1" | diff - figures

@@ -29,3 +29,17 @@ awk 'NR == 1 { print $0 ",id"; next } { print $0 ",T" NR }' requests.csv > with_
 tail -n 300000 with_ids.csv | cat with_ids.csv - > overlapping.csv
 "$PROGRAM" agents.csv overlapping.csv --bundles 5000 --bundle-value 1000 2> message | diff list -
 echo "kiosk-cash: overlapping.csv: warning: left out 300,000 repeated rows" | diff - message
+
+# The same days as deposits, at kiosks that have 50,000 bundles in the till and no balance. Each also
+# has a deposit that no collection could cover. Those with a minimum can't pay, and keep their cash.
+sed 's/,0,50000,/,50000000,0,/' agents.csv > towns.csv
+sed 's/withdrawal/deposit/' requests.csv > deposits.csv
+awk -F, 'NR > 1 { print $1 ",2026-12-01,10:00,deposit,99000000" }' towns.csv >> deposits.csv
+"$PROGRAM" towns.csv deposits.csv --bundles 5000 --bundle-value 1000 --collect 100000000 > trip
+tail -n 4 trip > totals
+diff - totals <<END
+Bundles: 0 delivered, 5000 kept back.
+Bundles collected: 2700 of 100000000 allowed.
+Withdrawals refused in the replay: 0 before, 0 after.
+Deposits refused in the replay: 901000 before, 91000 after.
+END
