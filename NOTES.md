@@ -47,6 +47,7 @@ None.
   minimum is the cause. Equal totals get no line.
 - Planning works a bundle at a time, which suits real bundles. A bundle value of 1, to get exact
   amounts, may take far longer than README.md's times.
+- Like `--bundles`, `--collect` refuses a number above 2^56 as out of range.
 - The `time` column is optional. Times under another heading are ignored, and the rows' order
   decides. The command warns of that, prints its list and exits with 0.
 - Times are cut to the millisecond, so requests within the same one keep the rows' order, and rows

@@ -2,7 +2,8 @@
 
 Shares a van's bundles of banknotes among mobile money agents. It meets the minimums for remote
 villages, and then replays each agent's past days to see where the next bundle would prevent the
-most refused withdrawals. It's a library in Stet, with a small command.
+most refused withdrawals. It can also count refused deposits, and collect surplus cash. It's a
+library in Stet, with a small command.
 
 An agent buys cash with their electronic balance, so a top-up leaves less for taking deposits. Each
 past day is replayed from the present cash and balance, with the top-up, one customer at a time. If
@@ -26,13 +27,33 @@ prints
     Withdrawals refused in the replay: 12 before, 1 after.
     Deposits refused in the replay: 0 before, 0 after.
 
-Each count is given without the delivery, and then after it. Only refused withdrawals decide the
-awards, so a delivery can cost more deposits than it saves withdrawals. Each agent whose two counts
-together would rise gets a line below the totals, such as
+Each count is given without the delivery, and then after it. By default only refused withdrawals
+decide the awards, so a delivery can cost more deposits than it saves withdrawals. Each agent whose
+two counts together would rise gets a line below the totals, such as
 `Ada would refuse more customers in all: 1 before, 3 after.`
 
 Add `--explain` to list the awards in order. Bad input exits with 2. Lost output exits with 3, as
 when the disk is full or a pipe is closed early.
+
+### Serving depositors too
+
+With `--count-deposits`, a gain is the fall in refused withdrawals and deposits together. Bundles
+help only if they lower both that total and the agent's refused withdrawals, so cash that would
+prevent a withdrawal may be kept back. A minimum is still delivered, even if it does harm.
+
+With `--collect N`, the van may also buy up to N bundles of cash from agents. N is a whole number,
+and may be 0. The deliveries are settled first, just as with `--count-deposits`, which this turns on.
+- Nothing is collected from an agent who gets a delivery, or whose minimum is above 0.
+- An agent hands over whole bundles from their present cash, and their balance rises by as much.
+- Collecting helps only if it lowers both the agent's total of refusals and their refused deposits.
+  The smallest lot that helps goes first, then the greatest gain, then the agent listed first.
+- Collected bundles go back to the depot, and count as neither loaded nor kept back.
+
+The list then gains the columns `Collect` and `Collected cash`, and a line such as
+`Bundles collected: 3 of 5 allowed.` The counts under `After` and their totals include the
+collections, and `--explain` lists them in order after the awards.
+
+### The sheets
 
 The two files are CSV, with these headings in any order. Other columns are ignored, but no two may
 have the same heading. Amounts have up to two decimal places and no marks between thousands. Names
@@ -60,11 +81,14 @@ Two faults in a sheet can't be seen, and may change the plan with no warning:
 - Repeats without ids count twice.
 - A file that's cut off within its last cell can read as whole, as when `1500` becomes `15`.
 
+### Speed
+
 A month for 2,000 agents (4.8 million requests) and 20,000 bundles takes about 4 seconds and 880 MB.
 With an id on every row, it takes a second or two more, and 1.8 GB.
-Time grows with the number of agents times the number of bundles. An agent with a refusal that no
-top-up prevents also costs a replay for each bundle in the van that they could pay for. If all 2,000
-have one, and can pay for some 4,000 bundles each, it takes about 14 seconds.
+Time grows with the number of agents times the number of bundles. An agent with a refusal that no lot
+prevents also costs a replay for each bundle that they could buy or hand over, apart from runs of
+bundles that change nothing. With `--collect 1000000`, the same month takes 3 to 5 seconds if agents
+hold tens of bundles, and 6 to 8 if they hold hundreds or thousands.
 
 ## The library
 
@@ -84,26 +108,46 @@ fn main() {
 A delivery counts refused withdrawals in `refused_before` and `refused_after`, and refused deposits
 in `deposits_refused_before` and `deposits_refused_after`.
 
+`kiosk_cash.plan(agents, van, count_deposits: true)` counts deposits, and
+`kiosk_cash.plan_trip(agents, van, collect: 5)` also collects. A trip has:
+- `plan`: the deliveries alone, whose counts leave out the collections.
+- `pickups`: for each agent, the `bundles` and `cash` collected, and `refused_after` and
+  `deposits_refused_after`, which count the refusals after the whole trip.
+- `collections`: the lots collected, in order, in the same form as a plan's `awards`.
+
 `kiosk_cash/sheets` reads agents from CSV text. Its `with_history` drops and refuses the same rows
 as the command, and `read_history` also says how many were repeats. `kiosk_cash/report` writes a
-plan as text. Only the command touches files.
+plan as text, or a trip with `trip_list` and `trip_explanation`. Only the command touches files.
 
 ## What's proved
 
-`kiosk_cash.plan` returns a plan for any agents and any van, given enough time and memory. The only
-panic that the proof allows needs 2^63 refusals by one agent. In every plan:
+`kiosk_cash.plan` and `plan_trip` return for any agents and any van, given enough time and memory.
+The only panic that the proof allows needs 2^63 refusals by one agent. In every plan, whether or not
+it counts deposits:
 - The bundles delivered and kept back add up to the bundles loaded.
 - No agent gets more cash than their balance can pay for.
 - Every minimum is met as far as its agent can pay. If the van is too small for that, all of it goes
   to the minimums, evenly, and the plan says how far each falls short.
-- Each further bundle goes to the agent who can pay for it and gains most from it. Several go
-  together only if fewer would help nobody, and then to the agent who gains most from that many. A
-  tie goes to the agent who is listed first.
-- Cash beyond a minimum leaves its agent refusing fewer withdrawals in the replay. No number of the
-  bundles kept back would do that for an agent who can pay for them.
+- Each further bundle goes to the agent who gains most from it, of those who can pay for it and whom
+  it helps. Several go together only if fewer would help nobody, and then to the agent who gains most
+  from that many. A tie goes to the agent who is listed first.
+- Cash beyond a minimum leaves its agent refusing fewer withdrawals in the replay and, if deposits
+  are counted, fewer customers in all. No number of the bundles kept back would do that for an agent
+  who can pay for them.
 - The counts of refused withdrawals and refused deposits, without the delivery and with it, are
   those of a replay that takes each day's requests in order, and serves exactly those that the cash
   or the balance covers. The top-up is taken from the balance.
+
+In every trip:
+- The deliveries, the awards and the bundles kept back are exactly those of a plan that counts
+  deposits.
+- No agent hands over more cash than they hold, and no more bundles are collected than allowed.
+  None come from an agent who gets a delivery, or whose minimum is above 0.
+- A collection leaves its agent refusing fewer deposits, and fewer customers in all. Nobody refuses
+  more customers than they would with only the minimum that they got.
+- Each lot collected is the smallest that helps anyone, then the one that gains most, then the first
+  agent's. When collecting stops, no lot that helps fits in what's left of the number allowed.
+- A pickup's counts are those of the same replay, with the collected cash moved to the balance.
 
 The step that drops one agent's repeats is proved, for calls that return. It keeps, in order, just
 the rows whose id is blank or is new for their date. It refuses a row exactly when an earlier one
@@ -125,12 +169,14 @@ refusals. The ranges of amounts are checked at run time, where they come in.
   read back the same. Drawn amounts in five regional styles have to be read as meant or refused. A
   row has to be refused unless exactly one agent has its name. Other bad sheets are tried by fixed
   examples, as are the warning that there are no times and the lines given for an id's clash.
-- **The printed list and awards.** On drawn sheets, the command has to print every name and figure
-  that a slow, separate model gives, and who would refuse more customers in all, whatever rows are
-  repeated. The library's plans are compared with that model too. The columns' padding is tried by
-  fixed examples.
+- **The printed list, awards and collections.** On drawn sheets, with each option and with neither,
+  the command has to print every name and figure that a slow, separate model gives, and who would
+  refuse more customers in all, whatever rows are repeated. The library's plans and trips are
+  compared with that model too. The columns' padding is tried by fixed examples.
 - **The command line and exit codes,** by fixed examples. Lost output is tried on the built program,
   with a full disk, no standard output, and a reader that stops partway.
-- **Use from another project:** a script adds the package to a new one, and plans the sample there.
+- **Use from another project:** a script adds the package to a new one, plans the sample there,
+  and asks for each option.
 - **Size:** the built program plans one uniform district of 900,000 requests, and again with ids
-  and 300,000 repeats. The times and memory above were measured by hand.
+  and 300,000 repeats. It collects in another of that size. The times and memory above were
+  measured by hand.
