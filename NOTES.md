@@ -1,7 +1,11 @@
 # Notes
 
 ## Open questions
-None.
+- **Should a minimum give way to the cash limit?** The ticket for `--cash-limit` says that no delivery
+  takes a till above the limit, and doesn't mention minimums. Rule 3 says that they come first. Where
+  a minimum doesn't fit, both can't hold, so rule 3 is kept: the minimum is delivered, that agent gets
+  nothing more, and the command warns of it. To stay within the cover, lower that minimum in the
+  sheet. If the limit should win, rule 3 has to change, and the list needs a new reason for "short".
 
 ## Rules that must always hold
 1. The bundles delivered and the bundles kept back add up to the bundles loaded.
@@ -9,10 +13,10 @@ None.
 3. Minimums come first: nobody gets a bundle beyond their minimum while another agent lacks part of
    a minimum that they can pay for.
 4. After the minimums, each bundle goes to the agent whose replay shows the greatest gain, of those
-   who can pay for it and whom it helps.
+   who can pay for it, have room for it under any cash limit, and whom it helps.
 5. Cash beyond a minimum always helps its agent, and no cash is kept back that would help an agent
-   who can pay for it. Cash helps if it lowers the agent's refused withdrawals in the replay. When
-   deposits are counted, it has to lower their total of refusals too.
+   who can pay for it and has room for it. Cash helps if it lowers the agent's refused withdrawals in
+   the replay. When deposits are counted, it has to lower their total of refusals too.
 6. A replay takes customers in order, and a kiosk never hands out cash or electronic money that it
    doesn't have.
 7. Every request counts once, for its agent, in the day for its date, in order of time and then of
@@ -29,6 +33,11 @@ None.
 14. A collection always leaves its agent refusing fewer deposits, and fewer customers in all.
 15. Collecting never changes a delivery. Collected bundles are neither loaded, delivered nor kept
     back, and none come from an agent who gets a delivery or has a minimum above 0.
+16. Only a minimum may take a till above the cash limit. An agent who gets more than their minimum
+    holds no more than the limit as the van leaves.
+17. A cash limit that no delivery would pass without it changes nothing in the list.
+18. The cash limit plays no part in the replay, or in choosing collections once the deliveries are
+    settled.
 
 ## Other rules
 - If no single bundle helps anyone, the plan tries lots of two, of three and so on, and gives the
@@ -40,7 +49,10 @@ None.
   in refused withdrawals and deposits together. A short history isn't scaled up.
 - Whether a lot helps is judged from what its agent has been given, or has handed over, so far.
 - A minimum is a number of bundles. It gives way to what the agent can pay for and to what the van
-  holds, and the list says who is short. It's delivered even if the replay shows that it does harm.
+  holds, and the list says who is short. It's delivered even if the replay shows that it does harm,
+  or if it takes the till above the cash limit.
+- For each agent whose minimum takes their till above the cash limit, or further above it, the command
+  warns on standard error. It prints its list and exits with 0. The library gives no warning.
 - A van that can't cover the minimums deals one bundle at a time to each agent who is still short.
 - A tie goes to the agent who is listed first, both for a minimum and for a gain.
 - The list names each agent whose refused withdrawals and deposits together would rise, even if a
