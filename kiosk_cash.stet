@@ -65,8 +65,20 @@ pub data Trip {
 //
 // With `count_deposits`, a gain is the fall in refused withdrawals and deposits together, and cash
 // helps only if it lowers both that total and the refused withdrawals.
-pub fn plan(agents: [Agent], van: Van, count_deposits: Bool = false) -> Plan {
-  spec wanted = if count_deposits { Goal.deliver_for_all } else { Goal.deliver_for_withdrawals }
+//
+// With a `cash_limit`, nothing is awarded that would take an agent's present cash above it. A
+// minimum is still delivered, even if it does.
+pub fn plan(
+  agents: [Agent],
+  van: Van,
+  count_deposits: Bool = false,
+  cash_limit: Amount? = none,
+) -> Plan {
+  spec wanted = if count_deposits {
+    Goal.deliver_for_all(cash_limit)
+  } else {
+    Goal.deliver_for_withdrawals(cash_limit)
+  }
 
   // There's always a plan, whatever the agents and the van.
   claim terminates
@@ -82,6 +94,13 @@ pub fn plan(agents: [Agent], van: Van, count_deposits: Bool = false) -> Plan {
 
   // Nobody gets more than they can pay for.
   claim every i, delivery in result.deliveries { 0 <= delivery.cash <= agents[i].balance }
+
+  // Only a minimum may take a till above the limit.
+  claim every i, delivery in result.deliveries {
+    if cash_limit is some(limit) and delivery.bundles > agents[i].minimum {
+      agents[i].cash.units + delivery.cash.units <= limit.units
+    }
+  }
 
   // Minimums come first, and a van that can't cover them is shared evenly.
   claim if result.deliveries.any(delivery => delivery.shortfall.van_empty > 0) {
@@ -119,7 +138,7 @@ pub fn plan(agents: [Agent], van: Van, count_deposits: Bool = false) -> Plan {
     }
   }
 
-  // No cash is driven home that could have helped.
+  // No cash is driven home that could have helped an agent with room for it.
   claim every i, delivery in result.deliveries {
     nothing_helps(agents[i], van.bundle_value, wanted, delivery.bundles, result.kept_back)
   }
@@ -127,7 +146,12 @@ pub fn plan(agents: [Agent], van: Van, count_deposits: Bool = false) -> Plan {
   bundle = van.bundle_value
   dealt = deal(agents.map(agent => due(agent, bundle)), van.bundles)
   var held = copy dealt
-  goal: Goal = if count_deposits { :deliver_for_all } else { :deliver_for_withdrawals }
+  goal: Goal = if count_deposits {
+    :deliver_for_all(cash_limit)
+  } else {
+    :deliver_for_withdrawals(cash_limit)
+  }
+
   awards = award(agents, bundle, goal, van.bundles - dealt.sum(), edit held)
   deliveries = List.filled_by(agents.size, i => delivery_for(agents[i], bundle, held[i], dealt[i]))
   Plan { deliveries, kept_back: van.bundles - held.sum(), awards }
@@ -135,13 +159,14 @@ pub fn plan(agents: [Agent], van: Van, count_deposits: Bool = false) -> Plan {
 
 // Plans the deliveries with deposits counted, and then buys up to `collect` bundles of cash from
 // agents who have no delivery and no minimum. They're chosen as awards are, and have to lower both
-// an agent's total of refusals and their refused deposits.
-pub fn plan_trip(agents: [Agent], van: Van, collect: Size) -> Trip {
+// an agent's total of refusals and their refused deposits. A `cash_limit` is for the deliveries
+// alone.
+pub fn plan_trip(agents: [Agent], van: Van, collect: Size, cash_limit: Amount? = none) -> Trip {
   claim terminates
   claim never panics except [replay.too_many_refusals]
 
   // Collecting never changes a delivery.
-  claim result.plan == plan(agents, van, count_deposits: true)
+  claim result.plan == plan(agents, van, count_deposits: true, cash_limit: cash_limit)
 
   claim result.pickups.size == agents.size and result.allowed == collect
   claim every i, pickup in result.pickups {
@@ -185,7 +210,7 @@ pub fn plan_trip(agents: [Agent], van: Van, collect: Size) -> Trip {
   }
 
   bundle = van.bundle_value
-  made = plan(agents, van, count_deposits: true)
+  made = plan(agents, van, count_deposits: true, cash_limit: cash_limit)
   given = made.deliveries.map(delivery => delivery.bundles)
   var held = copy given
   collections = award(agents, bundle, :collect, collect, edit held)

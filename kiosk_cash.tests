@@ -5,8 +5,8 @@ import ./src/model {
 }
 
 // Plans with bundles of 100, and returns each agent's bundles and the number kept back.
-fn shares(agents: [Agent], bundles: Size) -> (List<Int>, Int) {
-  made = plan(agents, Van { bundles, bundle_value: 100 })
+fn shares(agents: [Agent], bundles: Size, cash_limit: Amount? = none) -> (List<Int>, Int) {
+  made = plan(agents, Van { bundles, bundle_value: 100 }, cash_limit: cash_limit)
   (made.deliveries.map(delivery => delivery.bundles), made.kept_back)
 }
 
@@ -69,6 +69,22 @@ test "when deposits count, cash that would cost more of them is kept back, but n
   expect made.kept_back == 1
 }
 
+test "bundles that a till has no room for go to others, or are kept back" {
+  agents = [kiosk(50, 900, [-50, -50, -50, -50, -50]), kiosk(0, 900, [-100])]
+  expect shares(agents, 2, cash_limit: 250) == ([2, 0], 0)
+  expect shares(agents, 2, cash_limit: 249.99) == ([1, 1], 0)
+  expect shares(agents, 2, cash_limit: 100) == ([0, 1], 1)
+  expect shares(agents, 2, cash_limit: 0) == ([0, 0], 2)
+}
+
+test "a minimum is delivered even above the cash limit, but nothing on top of it" {
+  agents = [kiosk(0, 900, [-100]), kiosk(50, 900, [-100, -100, -100], minimum: 2)]
+  expect shares(agents, 9) == ([1, 3], 5)
+  expect shares(agents, 9, cash_limit: 200) == ([1, 2], 6)
+  expect shares(agents, 2, cash_limit: 200) == ([0, 2], 0)
+  expect shares(agents, 9, cash_limit: 0) == ([0, 2], 7)
+}
+
 test "an empty van, or no agents" {
   expect shares([kiosk(0, 900, [-50], minimum: 1)], 0) == ([0], 0)
   expect shares([], 4) == ([], 4)
@@ -88,17 +104,20 @@ fn expected_delivery(agent: ModelAgent, unit: Int) -> Delivery {
   }
 }
 
+fn as_amount(limit: Int?, unit: Int) -> Amount? { Money.units((try limit) * unit) }
+
 test "plans agree with the model" (seed: u64) {
   count_deposits = each(false, true)
   var rng = random.new(seed)
   drawn = List.filled_by(rng.below(7), i => random_agent(edit rng, "kiosk {i}"))
   unit = random_unit(edit rng)
   agents = drawn.map(agent => agent.as_agent(unit))
+  limit: Int? = if each(false, true) { rng.below(70) } else { none }
 
   for loaded in 0..20 {
-    model = model_plan(drawn, loaded, count_deposits)
+    model = model_plan(drawn, loaded, count_deposits, limit)
     van = Van { bundles: loaded, bundle_value: Money.units(model_bundle * unit) }
-    made = plan(agents, van, count_deposits)
+    made = plan(agents, van, count_deposits, as_amount(limit, unit))
     expect made.kept_back == model.kept_back
     expect made.deliveries == model.agents.map(agent => expected_delivery(agent, unit))
     expect made.awards.map(each => (Int(each.agent), each.lot.bundles, each.lot.gain))
@@ -124,11 +143,12 @@ test "trips agree with the model" (seed: u64) {
   unit = random_unit(edit rng)
   agents = drawn.map(agent => agent.as_agent(unit))
   van = Van { bundles: rng.below(20), bundle_value: Money.units(model_bundle * unit) }
-  delivered = model_plan(drawn, van.bundles, count_deposits: true)
+  limit: Int? = if each(false, true) { rng.below(70) } else { none }
+  delivered = model_plan(drawn, van.bundles, count_deposits: true, cash_limit: limit)
 
   for allowed in 0..15 {
-    model = model_trip(drawn, van.bundles, allowed)
-    trip = plan_trip(agents, van, allowed)
+    model = model_trip(drawn, van.bundles, allowed, limit)
+    trip = plan_trip(agents, van, allowed, as_amount(limit, unit))
     expect trip.plan.kept_back == delivered.kept_back
     expect trip.plan.deliveries == delivered.agents.map(agent => expected_delivery(agent, unit))
     expect trip.pickups == model.agents.map(agent => Pickup {
@@ -140,5 +160,24 @@ test "trips agree with the model" (seed: u64) {
 
     expect trip.collections.map(each => (Int(each.agent), each.lot.bundles, each.lot.gain))
       == model.collections.map(each => (each.agent, each.bundles, each.gain))
+  }
+}
+
+test "a cash limit that no delivery would pass changes nothing" (seed: u64) {
+  var rng = random.new(seed)
+  agents = List.filled_by(rng.below(7), _ => random_agent_or_town(edit rng, "kiosk").as_agent(100))
+  van = Van { bundles: rng.below(20), bundle_value: Money.units(model_bundle * 100) }
+
+  for count_deposits in [false, true] {
+    made = plan(agents, van, count_deposits)
+    var fullest: Money = 0
+    for i, delivery in made.deliveries {
+      if delivery.bundles > 0 { fullest = max(fullest, agents[i].cash + delivery.cash) }
+    }
+
+    expect plan(agents, van, count_deposits, fullest) == made
+    if count_deposits {
+      expect plan_trip(agents, van, 9, fullest) == plan_trip(agents, van, 9)
+    }
   }
 }

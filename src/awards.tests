@@ -3,7 +3,7 @@ import ./helpers { kiosk }
 // Awards bundles of 100 to agents who hold none, and lists each (agent, bundles, gain).
 fn awarded(agents: [Agent], loaded: Size) -> List<(Int, Int, Int)> {
   var held = List.filled(agents.size, 0)
-  award(agents, 100, :deliver_for_withdrawals, loaded, edit held)
+  award(agents, 100, :deliver_for_withdrawals(none), loaded, edit held)
     .map(each => (Int(each.agent), each.lot.bundles, each.lot.gain))
 }
 

@@ -1,11 +1,12 @@
 // What more cash, or less, would do for one agent. `held` is the bundles that they've been given so
 // far, and is negative if bundles have been collected from them.
-import ./replay { Agent, BundleValue, Refused }
+import ./replay { Agent, Amount, BundleValue, Refused }
 
+// A goal of delivering holds the limit on the cash in a till, if there is one.
 pub type Goal =
-  | deliver_for_withdrawals  // fewer refused withdrawals, whatever happens to deposits
-  | deliver_for_all          // fewer refused withdrawals, and fewer refusals in all
-  | collect                  // fewer refused deposits, and fewer refusals in all
+  | deliver_for_withdrawals(Amount?)  // fewer refused withdrawals, whatever happens to deposits
+  | deliver_for_all(Amount?)          // fewer refused withdrawals, and fewer refusals in all
+  | collect                           // fewer refused deposits, and fewer refusals in all
 
 // Bundles that are given or collected together, and the number of refusals that they prevent.
 pub data Lot { bundles: Int, gain: Int }
@@ -51,12 +52,24 @@ pub fn smallest_helpful(
   none
 }
 
-// The most further bundles that the agent may be given, or may hand over.
+// The most further bundles that the agent may be given, or may hand over. It's negative if a
+// minimum has already taken the till above the cash limit.
 fn room(agent: Agent, bundle: BundleValue, goal: Goal, held: Int) -> Int {
   require agent.can_trade(bundle, held)
 
+  if goal.cash_limit() is some(limit) {
+    return min(agent.affordable(bundle), agent.room_under(bundle, limit)) - held
+  }
+
   if goal is not :collect { return agent.affordable(bundle) - held }
   if held > 0 or agent.minimum > 0 { 0 } else { agent.bundles_in_till(bundle) + held }
+}
+
+fn Goal.cash_limit(self) -> Amount? {
+  match self {
+    :deliver_for_withdrawals(limit) | :deliver_for_all(limit) => limit
+    :collect => none
+  }
 }
 
 // What moving that many bundles adds to `held`.
@@ -73,19 +86,21 @@ fn Goal.targeted(self, refused: Refused) -> Int {
 
 // The refusals that a gain is measured in.
 fn Goal.counted(self, refused: Refused) -> Int {
-  if self is :deliver_for_withdrawals { refused.withdrawals } else { refused.total() }
+  if self is :deliver_for_withdrawals(_) { refused.withdrawals } else { refused.total() }
 }
 
 pub spec fn gain(agent: Agent, bundle: BundleValue, goal: Goal, held: Int, more: Int) -> Int {
   match goal {
-    :deliver_for_withdrawals => agent.refusals(bundle, held) - agent.refusals(bundle, held + more)
-    :deliver_for_all => agent.all_refusals(bundle, held) - agent.all_refusals(bundle, held + more)
+    :deliver_for_withdrawals(_) =>
+      agent.refusals(bundle, held) - agent.refusals(bundle, held + more)
+    :deliver_for_all(_) =>
+      agent.all_refusals(bundle, held) - agent.all_refusals(bundle, held + more)
     :collect => agent.all_refusals(bundle, held) - agent.all_refusals(bundle, held - more)
   }
 }
 
-// The agent may trade `more` bundles, and would gain by it. A delivery also has to lower their
-// refused withdrawals, and a collection their refused deposits.
+// The agent may trade `more` bundles, and would gain by it. A delivery also has to fit in their
+// till and lower their refused withdrawals, and a collection has to lower their refused deposits.
 pub spec fn helps(agent: Agent, bundle: BundleValue, goal: Goal, held: Int, more: Int) -> Bool {
   gain(agent, bundle, goal, held, more) > 0
     and if goal is :collect {
@@ -95,8 +110,14 @@ pub spec fn helps(agent: Agent, bundle: BundleValue, goal: Goal, held: Int, more
         and agent.deposit_refusals(bundle, held - more) < agent.deposit_refusals(bundle, held)
     } else {
       held + more <= agent.affordable(bundle)
+        and fits(agent, bundle, held + more, goal.cash_limit())
         and agent.refusals(bundle, held + more) < agent.refusals(bundle, held)
     }
+}
+
+// With that many bundles, the till isn't above the limit.
+pub spec fn fits(agent: Agent, bundle: BundleValue, bundles: Int, cash_limit: Amount?) -> Bool {
+  if cash_limit is some(limit) { agent.cash.units + bundles * bundle.units <= limit.units }
 }
 
 pub spec fn nothing_helps(

@@ -1,6 +1,6 @@
 import ./helpers { day, kiosk }
 
-const for_withdrawals = Goal.deliver_for_withdrawals
+const for_withdrawals = Goal.deliver_for_withdrawals(none)
 
 test "one bundle is enough if it helps, and its gain depends on what's held already" {
   agent = kiosk(0, 1000, [-50, -50, -50])
@@ -27,18 +27,26 @@ test "a lot reaches past a bundle that would do harm alone" {
 
 test "when deposits count, a gain is less the deposits that it costs" {
   agent = Agent { ..kiosk(0, 100, []), days: [day([-30, -30, -30]), day([40, 40])] }
-  expect smallest_helpful(agent, 100, :deliver_for_all, held: 0, left: 9)
+  expect smallest_helpful(agent, 100, :deliver_for_all(none), held: 0, left: 9)
     == Lot { bundles: 1, gain: 1 }
 }
 
 test "when deposits count, a lot has to lower both the total and the refused withdrawals" {
   breaks_even = Agent { ..kiosk(0, 100, []), days: [day([-50]), day([40])] }
-  expect smallest_helpful(breaks_even, 100, :deliver_for_all, held: 0, left: 9) is none
+  expect smallest_helpful(breaks_even, 100, :deliver_for_all(none), held: 0, left: 9) is none
 
   // The bundle turns away one large deposit, which leaves the balance for two small ones.
   saves_deposits = kiosk(0, 150, [150, 20, 20, -999])
   expect [0, 1].map(bundles => saves_deposits.replay(100, bundles).total()) == [3, 2]
-  expect smallest_helpful(saves_deposits, 100, :deliver_for_all, held: 0, left: 9) is none
+  expect smallest_helpful(saves_deposits, 100, :deliver_for_all(none), held: 0, left: 9) is none
+}
+
+test "all of a lot has to fit under the cash limit, on top of what's held already" {
+  agent = kiosk(50, 900, [-350])
+  held = each(0, 1, 2)
+  expect smallest_helpful(agent, 100, :deliver_for_all(350), held, left: 9)
+    == Lot { bundles: 3 - held, gain: 1 }
+  expect smallest_helpful(agent, 100, :deliver_for_all(each(349.99, 50, 0)), held, left: 9) is none
 }
 
 test "a collection is judged from what's been collected so far, and has to be in the till" {
@@ -62,7 +70,10 @@ test "a collection that only saves withdrawals doesn't help" {
 test "a lot is found beyond a trillion that change nothing" {
   trillion = 1_000_000_000_000
   rich = kiosk(1_000_000_000_000, 1_000_000_000_000, [])
-  for (goal, change) in [(Goal.deliver_for_all, -2 * trillion), (Goal.collect, 2 * trillion)] {
+  for (goal, change) in [
+    (Goal.deliver_for_all(none), -2 * trillion),
+    (Goal.collect, 2 * trillion),
+  ] {
     agent = Agent { ..rich, days: [day([change])] }
     expect smallest_helpful(agent, 1, goal, held: 0, left: trillion)
       == Lot { bundles: trillion, gain: 1 }

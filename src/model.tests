@@ -63,14 +63,23 @@ pub fn ModelAgent.cannot_pay(self) -> Int {
 
 pub fn ModelAgent.van_empty(self) -> Int { @minimum - @for_minimum - @cannot_pay() }
 
-// What a lot would gain, or 0 if it doesn't help.
-fn ModelAgent.gain_from_buying(self, lot: Int, count_deposits: Bool) -> Int {
+// The cash in the till as the van leaves, with `more` bundles than the agent has.
+pub fn ModelAgent.till_with(self, more: Int) -> Int { @cash + (@bundles + more) * model_bundle }
+
+// What a lot would gain, or 0 if it doesn't fit or doesn't help.
+fn ModelAgent.gain_from_buying(self, lot: Int, count_deposits: Bool, cash_limit: Int?) -> Int {
+  if cash_limit is some(limit) and @till_with(lot) > limit { return 0 }
   if not @can_buy(lot) or @refused_with(lot) >= @refused_with(0) { return 0 }
   if not count_deposits { return @refused_with(0) - @refused_with(lot) }
   max(@turned_away(0).size - @turned_away(lot).size, 0)
 }
 
-pub fn model_plan(drawn: [ModelAgent], loaded: Int, count_deposits: Bool = false) -> ModelPlan {
+pub fn model_plan(
+  drawn: [ModelAgent],
+  loaded: Int,
+  count_deposits: Bool = false,
+  cash_limit: Int? = none,
+) -> ModelPlan {
   var agents = copy drawn, left = loaded, awards = List<ModelAward>()
   for _ in 0..loaded {
     for edit agent in agents {
@@ -84,7 +93,7 @@ pub fn model_plan(drawn: [ModelAgent], loaded: Int, count_deposits: Bool = false
 
   var lot = 1
   while lot <= left {
-    gains = agents.map(agent => agent.gain_from_buying(lot, count_deposits))
+    gains = agents.map(agent => agent.gain_from_buying(lot, count_deposits, cash_limit))
     if gains.find_where(gain => gain > 0 and gain == gains.max()) is some(winner) {
       agents[winner].bundles += lot
       awards.push(ModelAward { agent: winner, bundles: lot, gain: gains[winner] })
@@ -105,8 +114,13 @@ fn ModelAgent.gain_from_selling(self, lot: Int) -> Int {
   max(@turned_away(0).size - @turned_away(-lot).size, 0)
 }
 
-pub fn model_trip(drawn: [ModelAgent], loaded: Int, allowed: Int) -> ModelPlan {
-  var trip = model_plan(drawn, loaded, count_deposits: true), lot = 1
+pub fn model_trip(
+  drawn: [ModelAgent],
+  loaded: Int,
+  allowed: Int,
+  cash_limit: Int? = none,
+) -> ModelPlan {
+  var trip = model_plan(drawn, loaded, count_deposits: true, cash_limit: cash_limit), lot = 1
   while trip.agents.sum(agent => agent.collected) + lot <= allowed {
     gains = trip.agents.map(agent => agent.gain_from_selling(lot))
     if gains.find_where(gain => gain > 0 and gain == gains.max()) is some(winner) {

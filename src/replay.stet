@@ -33,6 +33,11 @@ pub fn Agent.affordable(self, bundle: BundleValue) -> Int {
   @balance.units / bundle.units
 }
 
+// The most bundles that the till has room for on top of its present cash.
+pub fn Agent.room_under(self, bundle: BundleValue, cash_limit: Amount) -> Int {
+  max(cash_limit.units - @cash.units, 0) / bundle.units
+}
+
 // The whole bundles that the agent's present cash would make.
 pub fn Agent.bundles_in_till(self, bundle: BundleValue) -> Int {
   claim result >= 0
