@@ -1,5 +1,5 @@
 // kiosk-cash AGENTS REQUESTS --bundles N --bundle-value AMOUNT [--count-deposits] [--collect N]
-//   [--explain]
+//   [--cash-limit AMOUNT] [--explain]
 import cli
 import io
 import system
@@ -18,11 +18,15 @@ data Options {
   bundle_value: WrittenBundle,  // the cash in each bundle
   count_deposits: Bool,  // award cash only where it also lowers the total of all refusals
   collect: Size?,  // also buy up to N bundles of surplus cash, which turns on --count-deposits
+  cash_limit: WrittenAmount?,  // fill no till above this, except to deliver a minimum
   explain: Bool,  // also list the awards beyond the minimums, and any collections, in order
 }
 
 Options is cli.Cli {
-  agents as "AGENTS", requests as "REQUESTS", bundle_value as "--bundle-value AMOUNT"
+  agents as "AGENTS",
+  requests as "REQUESTS",
+  bundle_value as "--bundle-value AMOUNT",
+  cash_limit as "--cash-limit AMOUNT"
 }
 
 const no_times = "there's no time column, so the rows' order decides"
@@ -55,13 +59,14 @@ fn read_sheet<E: Shown>(path: Path, parse: fn(Str) -> List<Agent> fails E) -> Li
 
 fn output_for(agents: [Agent], options: Options) -> Text {
   van = Van { bundles: options.bundles, bundle_value: options.bundle_value.value }
+  cash_limit = options.cash_limit?.value
   if options.collect is some(allowed) {
-    trip = kiosk_cash.plan_trip(agents, van, allowed)
+    trip = kiosk_cash.plan_trip(agents, van, allowed, cash_limit)
     return report.trip_list(trip)
       + if options.explain { "\n" + report.trip_explanation(trip) } else { "" }
   }
 
-  plan = kiosk_cash.plan(agents, van, options.count_deposits)
+  plan = kiosk_cash.plan(agents, van, options.count_deposits, cash_limit)
   report.delivery_list(plan) + if options.explain { "\n" + report.explanation(plan) } else { "" }
 }
 

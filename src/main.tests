@@ -735,3 +735,231 @@ test "--collect takes only a whole number" with scenarios {
     expect ran.stderr.lines()[0].contains("--collect")
   })
 }
+
+// Without a limit, Ada would win three bundles of 1,000 and hold 3,500.
+fn run_on_busy_ada(options: Str) -> CommandResult {
+  requests = """
+    agent,date,time,kind,amount
+    Ada,2027-01-04,09:00,withdrawal,500
+    Ada,2027-01-04,10:00,withdrawal,500
+    Ada,2027-01-04,11:00,withdrawal,500
+    Ada,2027-01-04,12:00,withdrawal,500
+    Ada,2027-01-04,13:00,withdrawal,500
+    Ada,2027-01-04,14:00,withdrawal,500
+    Ada,2027-01-04,15:00,withdrawal,500
+    Bo,2027-01-04,09:00,withdrawal,900
+    Bo,2027-01-04,10:00,withdrawal,900
+    """
+  run_on("Ada,500,9000,\nBo,0,9000,", requests, "--bundles 3 --bundle-value 1000 {options}")
+}
+
+test "--cash-limit may be reached exactly, and the spare bundle goes to the next agent"
+    with scenarios {
+  list = """
+    Agent  Bundles      Cash  Withdrawals refused  After  Deposits refused  After  Minimum
+    Ada          2  2,000.00                    6      2                 0      0
+    Bo           1  1,000.00                    2      1                 0      0
+
+    Bundles: 3 delivered, 0 kept back.
+    Withdrawals refused in the replay: 8 before, 3 after.
+    Deposits refused in the replay: 0 before, 0 after.
+
+    Award  Agent  Bundles  Refusals prevented
+        1  Ada          1                   2
+        2  Ada          1                   2
+        3  Bo           1                   1
+
+    """
+  scenarios.run(main, autostart: false, () => {
+    expect run_on_busy_ada("--cash-limit 2500 --explain") == CommandResult { stdout: list }
+  })
+}
+
+test "a bundle that would pass --cash-limit by a cent isn't delivered" with scenarios {
+  list = """
+    Agent  Bundles      Cash  Withdrawals refused  After  Deposits refused  After  Minimum
+    Ada          1  1,000.00                    6      4                 0      0
+    Bo           2  2,000.00                    2      0                 0      0
+
+    Bundles: 3 delivered, 0 kept back.
+    Withdrawals refused in the replay: 8 before, 4 after.
+    Deposits refused in the replay: 0 before, 0 after.
+
+    Award  Agent  Bundles  Refusals prevented
+        1  Ada          1                   2
+        2  Bo           1                   1
+        3  Bo           1                   1
+
+    """
+  scenarios.run(main, autostart: false, () => {
+    expect run_on_busy_ada("--cash-limit 2499.99 --explain") == CommandResult { stdout: list }
+  })
+}
+
+test "--cash-limit 0 keeps everything back" with scenarios {
+  list = """
+    Agent  Bundles  Cash  Withdrawals refused  After  Deposits refused  After  Minimum
+    Ada          0  0.00                    6      6                 0      0
+    Bo           0  0.00                    2      2                 0      0
+
+    Bundles: 0 delivered, 3 kept back.
+    Withdrawals refused in the replay: 8 before, 8 after.
+    Deposits refused in the replay: 0 before, 0 after.
+
+    """
+  scenarios.run(main, autostart: false, () => {
+    expect run_on_busy_ada("--cash-limit 0") == CommandResult { stdout: list }
+  })
+}
+
+test "a --cash-limit that no delivery would pass changes nothing" with scenarios {
+  list = """
+    Agent  Bundles      Cash  Withdrawals refused  After  Deposits refused  After  Minimum
+    Ada          3  3,000.00                    6      0                 0      0
+    Bo           0      0.00                    2      2                 0      0
+
+    Bundles: 3 delivered, 0 kept back.
+    Withdrawals refused in the replay: 8 before, 2 after.
+    Deposits refused in the replay: 0 before, 0 after.
+
+    Award  Agent  Bundles  Refusals prevented
+        1  Ada          1                   2
+        2  Ada          1                   2
+        3  Ada          1                   2
+
+    """
+  scenarios.run(main, autostart: false, () => {
+    expect run_on_busy_ada("--cash-limit 3500 --count-deposits --explain")
+      == CommandResult { stdout: list }
+    expect run_on_busy_ada("--count-deposits --explain") == CommandResult { stdout: list }
+  })
+}
+
+test "a full till gets nothing, but a deposit may take one above --cash-limit" with scenarios {
+  agents = "Ada,3500,9000,\nBo,3000,9000,\nCy,0,9000,"
+  requests = """
+    agent,date,time,kind,amount
+    Ada,2027-01-04,09:00,withdrawal,4000
+    Bo,2027-01-04,09:00,withdrawal,3000
+    Bo,2027-01-04,10:00,withdrawal,200
+    Cy,2027-01-04,09:00,withdrawal,800
+    Cy,2027-01-04,10:00,deposit,5000
+    Cy,2027-01-04,11:00,withdrawal,4000
+    """
+  list = """
+    Agent  Bundles      Cash  Withdrawals refused  After  Deposits refused  After  Minimum
+    Ada          0      0.00                    1      1                 0      0
+    Bo           0      0.00                    1      1                 0      0
+    Cy           1  1,000.00                    1      0                 0      0
+
+    Bundles: 1 delivered, 3 kept back.
+    Withdrawals refused in the replay: 3 before, 2 after.
+    Deposits refused in the replay: 0 before, 0 after.
+
+    Award  Agent  Bundles  Refusals prevented
+        1  Cy           1                   1
+
+    """
+  scenarios.run(main, autostart: false, () => {
+    expect run_on(agents, requests, "--bundles 4 --bundle-value 1000 --cash-limit 3000 --explain")
+      == CommandResult { stdout: list }
+  })
+}
+
+test "all of a lot has to fit under --cash-limit, and a minimum takes up room" with scenarios {
+  agents = "Ada,1500,9000,\nBo,0,9000,\nHill Village,200,9000,1"
+  requests = """
+    agent,date,time,kind,amount
+    Ada,2027-01-04,09:00,withdrawal,3400
+    Ada,2027-01-05,09:00,withdrawal,3400
+    Bo,2027-01-04,09:00,withdrawal,2000
+    Hill Village,2027-01-04,09:00,withdrawal,1000
+    Hill Village,2027-01-04,10:00,withdrawal,1000
+    Hill Village,2027-01-04,11:00,withdrawal,1000
+    """
+  list = """
+    Agent         Bundles      Cash  Withdrawals refused  After  Deposits refused  After  Minimum
+    Ada                 0      0.00                    2      2                 0      0
+    Bo                  2  2,000.00                    1      0                 0      0
+    Hill Village        2  2,000.00                    3      1                 0      0  1
+
+    Bundles: 4 delivered, 4 kept back.
+    Withdrawals refused in the replay: 6 before, 3 after.
+    Deposits refused in the replay: 0 before, 0 after.
+
+    Award  Agent         Bundles  Refusals prevented
+        1  Hill Village        1                   1
+        2  Bo                  2                   1
+
+    """
+  scenarios.run(main, autostart: false, () => {
+    expect run_on(agents, requests, "--bundles 8 --bundle-value 1000 --cash-limit 3000 --explain")
+      == CommandResult { stdout: list }
+  })
+}
+
+test "--cash-limit neither causes a collection nor stops one" with scenarios {
+  agents = "Ada,0,9000,\nBo,6000,0,\nCy,8000,5000,\nDi,2000,1000,"
+  requests = """
+    agent,date,time,kind,amount
+    Ada,2027-01-04,09:00,withdrawal,1000
+    Ada,2027-01-04,10:00,withdrawal,1000
+    Ada,2027-01-04,11:00,withdrawal,1000
+    Bo,2027-01-04,09:00,deposit,900
+    Bo,2027-01-04,10:00,withdrawal,300
+    Cy,2027-01-04,09:00,deposit,500
+    Cy,2027-01-04,10:00,withdrawal,700
+    Di,2027-01-04,09:00,withdrawal,2500
+    Di,2027-01-05,09:00,withdrawal,2500
+    Di,2027-01-06,09:00,withdrawal,2500
+    Di,2027-01-07,09:00,deposit,1500
+    """
+  list = """
+    Agent  Bundles      Cash  Collect  Collected cash  Withdrawals refused  After  Deposits refused  After  Minimum
+    Ada          2  2,000.00        0            0.00                    3      1                 0      0
+    Bo           0      0.00        1        1,000.00                    0      0                 1      0
+    Cy           0      0.00        0            0.00                    0      0                 0      0
+    Di           0      0.00        1        1,000.00                    3      3                 1      0
+
+    Bundles: 2 delivered, 3 kept back.
+    Bundles collected: 2 of 4 allowed.
+    Withdrawals refused in the replay: 6 before, 4 after.
+    Deposits refused in the replay: 2 before, 0 after.
+
+    Award  Agent  Bundles  Refusals prevented
+        1  Ada          1                   1
+        2  Ada          1                   1
+
+    Collection  Agent  Bundles  Refusals prevented
+             1  Bo           1                   1
+             2  Di           1                   1
+
+    """
+  scenarios.run(main, autostart: false, () => {
+    expect run_on(
+      agents,
+      requests,
+      "--bundles 5 --bundle-value 1000 --cash-limit 2000 --collect 4 --explain",
+    ) == CommandResult { stdout: list }
+  })
+}
+
+test "--cash-limit takes only an amount" with scenarios {
+  limit = each(
+    "2,500",
+    "2.500",
+    "0.001",
+    "-1",
+    "1e3",
+    "10000000000000000.01",
+    "much",
+    "\"\"",
+    "",
+    "--explain",
+  )
+  scenarios.run(main, autostart: false, () => {
+    ran = run_on_busy_ada("--cash-limit {limit}")
+    expect ran.exit_code == 2 and ran.stdout == ""
+    expect ran.stderr.lines()[0].contains("--cash-limit")
+  })
+}
