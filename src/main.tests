@@ -963,3 +963,83 @@ test "--cash-limit takes only an amount" with scenarios {
     expect ran.stderr.lines()[0].contains("--cash-limit")
   })
 }
+
+fn overfilled_warning(name: Str, till: Str) -> Text {
+  "kiosk-cash: warning: {name}'s minimum takes their cash to {till}, above --cash-limit\n"
+}
+
+test "a minimum is delivered above --cash-limit, with a warning" with scenarios {
+  agents = "Ada,0,9000,\nHill Village,1500,9000,2\nExact,1000,9000,1\nUnpaid,5000,0,1"
+  requests = """
+    agent,date,time,kind,amount
+    Ada,2027-01-04,09:00,withdrawal,900
+    Hill Village,2027-01-04,09:00,withdrawal,4000
+    """
+  list = """
+    Agent         Bundles      Cash  Withdrawals refused  After  Deposits refused  After  Minimum
+    Ada                 1  1,000.00                    1      0                 0      0
+    Hill Village        2  2,000.00                    1      1                 0      0  2
+    Exact               1  1,000.00                    0      0                 0      0  1
+    Unpaid              0      0.00                    0      0                 0      0  1, 1 short (can't pay)
+
+    Bundles: 4 delivered, 2 kept back.
+    Withdrawals refused in the replay: 2 before, 1 after.
+    Deposits refused in the replay: 0 before, 0 after.
+
+    """
+  scenarios.run(main, autostart: false, () => {
+    expect run_on(agents, requests, "--bundles 6 --bundle-value 1000 --cash-limit 2000")
+      == CommandResult { stdout: list, stderr: overfilled_warning("Hill Village", "3,500.00") }
+  })
+}
+
+test "a name can't add a line to the warning" with scenarios {
+  scenarios.run(main, autostart: false, () => {
+    options = "--bundles 1 --bundle-value 1 --cash-limit 0"
+    ran = run_on("\"Ada\nBo\",0,1,1", "agent,date,time,kind,amount\n", options)
+    expect ran.stderr == overfilled_warning(`Ada\x0aBo`, "1.00")
+  })
+}
+
+fn expected_overfilled(model: ModelPlan, limit: Int, unit: Int) -> Text {
+  model.agents
+    .filter(agent => agent.for_minimum > 0 and agent.till_with(0) > limit)
+    .map(agent => overfilled_warning(agent.name, money_text(agent.till_with(0) * unit)))
+    .join("")
+}
+
+test "drawn sheets print the model's list and warnings under a cash limit" (seed: u64)
+    with scenarios {
+  var rng = random.new(seed)
+  drawn =
+    rng.sample(names, rng.between(0, names.size)).map(name => random_agent_or_town(edit rng, name))
+  unit = random_unit(edit rng)
+  agents = drawn.map(agent => agent.as_agent(unit))
+  (loaded, limit, allowed) = (rng.below(20), rng.below(70), rng.below(10))
+  bundle_value = money_text(model_bundle * unit).replace(",", "")
+  command = "agents requests --bundles {loaded} --bundle-value {bundle_value} --explain"
+  cash_limit = " --cash-limit " + money_text(limit * unit).replace(",", "")
+
+  scenarios.run(main, autostart: false, () => {
+    write_file("agents", agents_sheet(edit rng, agents))
+    write_file("requests", requests_sheet(edit rng, agents).sheet)
+    sheet_warnings = run_command(command).stderr
+    for (option, count_deposits) in [("", false), (" --count-deposits", true)] {
+      model = model_plan(drawn, loaded, count_deposits, limit)
+      ran = run_command(command + cash_limit + option)
+      expect CommandResult { ..ran, stdout: unpadded(ran.stdout) } == CommandResult {
+        stdout: expected_list(model, loaded, unit) + expected_awards(model),
+        stderr: sheet_warnings + expected_overfilled(model, limit, unit),
+      }
+    }
+
+    trip = model_trip(drawn, loaded, allowed, limit)
+    ran = run_command("{command}{cash_limit} --collect {allowed}")
+    expect CommandResult { ..ran, stdout: unpadded(ran.stdout) } == CommandResult {
+      stdout: expected_list(trip, loaded, unit, allowed)
+        + expected_awards(trip)
+        + expected_collections(trip),
+      stderr: sheet_warnings + expected_overfilled(trip, limit, unit),
+    }
+  })
+}
