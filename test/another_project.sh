@@ -45,3 +45,23 @@ fn main() {
 END
 stet run src/main.stet > figures
 echo "Town 0 3 2000.00 1" | diff - figures
+
+# A caller may set a cash limit, or leave it out of a function that it stores.
+cat > src/main.stet <<'END'
+import distributor/kiosk_cash { Agent, Day, Request, Trip, Van }
+
+data Planner { trip: fn([Agent], Van, Size) -> Trip }
+
+fn main() {
+  monday: Day = List.filled(3, Request { kind: :withdrawal, amount: 1000 })
+  agents = [Agent { name: "Ada", cash: 0, balance: 9000, days: [monday] }]
+  van = Van { bundles: 3, bundle_value: 1000 }
+  plan = kiosk_cash.plan(agents, van, cash_limit: 2000)
+  trip = kiosk_cash.plan_trip(agents, van, collect: 4, cash_limit: 1999.99)
+  planner = Planner { trip: kiosk_cash.plan_trip }
+  unlimited = planner.trip(agents, van, 4)
+  Console.print("{plan.kept_back} {trip.plan.kept_back} {unlimited.plan.kept_back}")
+}
+END
+stet run src/main.stet > figures
+echo "1 2 0" | diff - figures
