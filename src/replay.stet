@@ -33,9 +33,12 @@ pub fn Agent.affordable(self, bundle: BundleValue) -> Int {
   @balance.units / bundle.units
 }
 
-// The most bundles that the till has room for on top of its present cash.
+// The most bundles that the till has room for on top of its present cash. It's negative if that
+// cash is above the limit.
 pub fn Agent.room_under(self, bundle: BundleValue, cash_limit: Amount) -> Int {
-  max(cash_limit.units - @cash.units, 0) / bundle.units
+  claim result * bundle.units <= cash_limit.units - @cash.units < (result + 1) * bundle.units
+
+  (cash_limit.units - @cash.units).floor_div(bundle.units)
 }
 
 // The whole bundles that the agent's present cash would make.
