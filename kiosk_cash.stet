@@ -3,8 +3,10 @@
 
 pub module
 
-import ./src/awards { are_all_best, award, held_after }
-import ./src/lots { Goal, nothing_helps }
+import ./src/awards {
+  are_all_best, award, complete_awards_agree, fitting_awards_stay_best, held_after,
+}
+import ./src/lots { Goal, delivering, nothing_helps }
 import ./src/minimums { deal, is_even }
 import ./src/replay
 
@@ -74,11 +76,7 @@ pub fn plan(
   count_deposits: Bool = false,
   cash_limit: Amount? = none,
 ) -> Plan {
-  spec wanted = if count_deposits {
-    Goal.deliver_for_all(cash_limit)
-  } else {
-    Goal.deliver_for_withdrawals(cash_limit)
-  }
+  spec wanted = delivering(count_deposits, cash_limit)
 
   // There's always a plan, whatever the agents and the van.
   claim terminates
@@ -118,6 +116,9 @@ pub fn plan(
   }
 
   claim is_even(result.minimums(), agents.map(agent => due(agent, van.bundle_value)))
+
+  // Neither option changes how the minimums are shared.
+  claim result.minimums() == deal(agents.map(agent => due(agent, van.bundle_value)), van.bundles)
 
   // Every other bundle is part of an award, and each award was the best one at the time.
   claim result.deliveries.map(delivery => delivery.bundles)
@@ -216,6 +217,36 @@ pub fn plan_trip(agents: [Agent], van: Van, collect: Size, cash_limit: Amount? =
   collections = award(agents, bundle, :collect, collect, edit held)
   pickups = List.filled_by(agents.size, i => pickup_for(agents[i], bundle, given[i], held[i]))
   Trip { plan: made, allowed: collect, pickups, collections }
+}
+
+// A limit that none of the deliveries would pass changes nothing.
+pub proof fn ample_limit_changes_nothing(
+  agents: [Agent],
+  van: Van,
+  count_deposits: Bool,
+  limit: Amount,
+) {
+  claim if plan(agents, van, count_deposits) returns free {
+    if plan(agents, van, count_deposits, limit) returns limited {
+      if free.stays_within(limit, agents) { limited == free }
+    }
+  }
+
+  if plan(agents, van, count_deposits) returns free
+      and plan(agents, van, count_deposits, limit) returns limited
+      and free.stays_within(limit, agents) {
+    bundle = van.bundle_value
+    start = free.minimums()
+    goal = delivering(count_deposits, limit)
+    fitting_awards_stay_best(free.awards, agents, bundle, count_deposits, limit, start)
+    complete_awards_agree(free.awards, limited.awards, agents, bundle, goal, start, van.bundles)
+  }
+}
+
+spec fn Plan.stays_within(self, limit: Amount, agents: [Agent]) -> Bool {
+  @deliveries.size == agents.size and every i, delivery in @deliveries {
+    delivery.bundles == 0 or agents[i].cash.units + delivery.cash.units <= limit.units
+  }
 }
 
 // As much of the agent's minimum as they can pay for.

@@ -1,6 +1,8 @@
 // Giving out the bundles that are left after the minimums, and choosing those to collect.
-import ./lots { Goal, Lot, gain, helps, is_smallest_helpful, nothing_helps, smallest_helpful }
-import ./replay { Agent, BundleValue }
+import ./lots {
+  Goal, Lot, delivering, fits, gain, helps, is_smallest_helpful, nothing_helps, smallest_helpful,
+}
+import ./replay { Agent, Amount, BundleValue }
 
 // `agent` is a position in the list of agents.
 pub data Award { agent: Size, lot: Lot }
@@ -157,4 +159,112 @@ pub spec fn held_after(start: [Int], goal: Goal, awards: [Award]) -> [Int] {
     last.agent,
     had + if goal is :collect { -last.lot.bundles } else { last.lot.bundles },
   )
+}
+
+// Each award was the best one at the time, and no more of the `loaded` bundles would help anyone.
+spec fn is_complete(
+  awards: [Award],
+  agents: [Agent],
+  bundle: BundleValue,
+  goal: Goal,
+  start: [Int],
+  loaded: Int,
+) -> Bool {
+  held = held_after(start, goal, awards)
+  are_all_best(awards, agents, bundle, goal, start)
+    and held.size == agents.size
+    and held.sum() <= loaded
+    and every i in 0..agents.size {
+      nothing_helps(agents[i], bundle, goal, held[i], loaded - held.sum())
+    }
+}
+
+// The rules leave no choice of awards.
+pub proof fn complete_awards_agree(
+  a: [Award],
+  b: [Award],
+  agents: [Agent],
+  bundle: BundleValue,
+  goal: Goal,
+  start: [Int],
+  loaded: Int,
+) {
+  require goal is not :collect
+  require is_complete(a, agents, bundle, goal, start, loaded)
+  require is_complete(b, agents, bundle, goal, start, loaded)
+  claim a == b
+
+  if a.size <= b.size {
+    best_awards_begin_alike(a, b, agents, bundle, goal, start)
+  } else {
+    best_awards_begin_alike(b, a, agents, bundle, goal, start)
+  }
+}
+
+// The shorter list is the start of the longer, whose next award is paid for by the bundles between.
+proof fn best_awards_begin_alike(
+  short: [Award],
+  long: [Award],
+  agents: [Agent],
+  bundle: BundleValue,
+  goal: Goal,
+  start: [Int],
+) {
+  require goal is not :collect and short.size <= long.size
+  require are_all_best(short, agents, bundle, goal, start)
+  require are_all_best(long, agents, bundle, goal, start)
+  claim short == long[..short.size]
+  claim if long.get(short.size) is some(next) {
+    held = held_after(start, goal, short)
+    is_best(next, agents, bundle, goal, held)
+      and held.sum() + next.lot.bundles <= held_after(start, goal, long).sum()
+  }
+
+  if short.size < long.size {
+    best_awards_begin_alike(short, long[..long.size - 1], agents, bundle, goal, start)
+  } else if not long.is_empty() {
+    best_awards_begin_alike(
+      short[..short.size - 1],
+      long[..long.size - 1],
+      agents,
+      bundle,
+      goal,
+      start,
+    )
+  }
+}
+
+// A limit only takes rivals away, so awards that all fit under it are still the best.
+pub proof fn fitting_awards_stay_best(
+  awards: [Award],
+  agents: [Agent],
+  bundle: BundleValue,
+  count_deposits: Bool,
+  limit: Amount,
+  start: [Int],
+) {
+  spec free = delivering(count_deposits, none)
+  spec limited = delivering(count_deposits, limit)
+  spec held = held_after(start, free, awards)
+
+  require start.size == agents.size and held.size == agents.size
+  require are_all_best(awards, agents, bundle, free, start)
+  require every i in 0..agents.size {
+    held[i] <= start[i] or fits(agents[i], bundle, limited, held[i])
+  }
+
+  claim held_after(start, limited, awards) == held
+  claim every i in 0..agents.size { held[i] >= start[i] }
+  claim are_all_best(awards, agents, bundle, limited, start)
+
+  if awards.last() is some(last) {
+    earlier = awards[..awards.size - 1]
+    before = held_after(start, free, earlier)
+    fitting_awards_stay_best(earlier, agents, bundle, count_deposits, limit, start)
+    prove is_best(last, agents, bundle, free, before)
+    prove held[last.agent] == before[last.agent] + last.lot.bundles
+    prove held[last.agent] > start[last.agent]
+    prove fits(agents[last.agent], bundle, limited, held[last.agent])
+    prove is_best(last, agents, bundle, limited, before)
+  }
 }

@@ -52,8 +52,8 @@ pub fn smallest_helpful(
   none
 }
 
-// The most further bundles that the agent may be given, or may hand over. It's negative if a
-// minimum has already taken the till above the cash limit.
+// The most further bundles that the agent may be given, or may hand over. It's negative if the till
+// is already above the cash limit.
 fn room(agent: Agent, bundle: BundleValue, goal: Goal, held: Int) -> Int {
   require agent.can_trade(bundle, held)
 
@@ -89,6 +89,10 @@ fn Goal.counted(self, refused: Refused) -> Int {
   if self is :deliver_for_withdrawals(_) { refused.withdrawals } else { refused.total() }
 }
 
+pub spec fn delivering(count_deposits: Bool, cash_limit: Amount?) -> Goal {
+  if count_deposits { :deliver_for_all(cash_limit) } else { :deliver_for_withdrawals(cash_limit) }
+}
+
 pub spec fn gain(agent: Agent, bundle: BundleValue, goal: Goal, held: Int, more: Int) -> Int {
   match goal {
     :deliver_for_withdrawals(_) =>
@@ -110,14 +114,16 @@ pub spec fn helps(agent: Agent, bundle: BundleValue, goal: Goal, held: Int, more
         and agent.deposit_refusals(bundle, held - more) < agent.deposit_refusals(bundle, held)
     } else {
       held + more <= agent.affordable(bundle)
-        and fits(agent, bundle, held + more, goal.cash_limit())
+        and fits(agent, bundle, goal, held + more)
         and agent.refusals(bundle, held + more) < agent.refusals(bundle, held)
     }
 }
 
-// With that many bundles, the till isn't above the limit.
-pub spec fn fits(agent: Agent, bundle: BundleValue, bundles: Int, cash_limit: Amount?) -> Bool {
-  if cash_limit is some(limit) { agent.cash.units + bundles * bundle.units <= limit.units }
+// With that many bundles, the till isn't above the goal's cash limit.
+pub spec fn fits(agent: Agent, bundle: BundleValue, goal: Goal, bundles: Int) -> Bool {
+  if goal is :deliver_for_withdrawals(some(limit)) | :deliver_for_all(some(limit)) {
+    agent.cash.units + bundles * bundle.units <= limit.units
+  }
 }
 
 pub spec fn nothing_helps(
