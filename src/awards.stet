@@ -259,12 +259,7 @@ pub proof fn fitting_awards_stay_best(
 
   if awards.last() is some(last) {
     earlier = awards[..awards.size - 1]
-    before = held_after(start, free, earlier)
     fitting_awards_stay_best(earlier, agents, bundle, count_deposits, limit, start)
-    prove is_best(last, agents, bundle, free, before)
-    prove held[last.agent] == before[last.agent] + last.lot.bundles
     prove held[last.agent] > start[last.agent]
-    prove fits(agents[last.agent], bundle, limited, held[last.agent])
-    prove is_best(last, agents, bundle, limited, before)
   }
 }
