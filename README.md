@@ -2,8 +2,8 @@
 
 Shares a van's bundles of banknotes among mobile money agents. It meets the minimums for remote
 villages, and then replays each agent's past days to see where the next bundle would prevent the
-most refused withdrawals. It can also count refused deposits, and collect surplus cash. It's a
-library in Stet, with a small command.
+most refused withdrawals. It can also count refused deposits, collect surplus cash, and keep to a
+limit on the cash in a till. It's a library in Stet, with a small command.
 
 An agent buys cash with their electronic balance, so a top-up leaves less for taking deposits. Each
 past day is replayed from the present cash and balance, with the top-up, one customer at a time. If
@@ -52,6 +52,22 @@ and may be 0. The deliveries are settled first, just as with `--count-deposits`,
 The list then gains the columns `Collect` and `Collected cash`, and a line such as
 `Bundles collected: 3 of 5 allowed.` The counts under `After` and their totals include the
 collections, and `--explain` lists them in order after the awards.
+
+### Keeping within the insurer's cover
+
+With `--cash-limit AMOUNT`, no bundles are awarded that would take an agent's present cash above that
+amount. It's written as for `--bundle-value`, and may be 0.
+- Reaching the limit exactly is fine. An agent who's already at it or above it has room for none, and
+  a lot of several bundles is given only if all of it fits.
+- Bundles that an agent has no room for go to the others in the usual order, or are kept back.
+- The limit is about the till as the van leaves. A deposit in the replay may take it higher.
+- It works with `--count-deposits` and `--collect`. Being above the limit neither makes an agent hand
+  over cash nor stops them.
+
+**A minimum is still delivered, even if it takes the till above the limit,** since minimums come
+first. That agent gets nothing more, and standard error has a line such as
+`kiosk-cash: warning: Hill Village's minimum takes their cash to 3,500.00, above --cash-limit`.
+To stay within the cover, lower their minimum in the sheet.
 
 ### The sheets
 
@@ -115,6 +131,9 @@ in `deposits_refused_before` and `deposits_refused_after`.
   `deposits_refused_after`, which count the refusals after the whole trip.
 - `collections`: the lots collected, in order, in the same form as a plan's `awards`.
 
+Both take a limit too, as in `kiosk_cash.plan(agents, van, cash_limit: 50_000)`. They give no warning
+of a minimum that passes it, so to find one, add each delivery's `cash` to its agent's.
+
 `kiosk_cash/sheets` reads agents from CSV text. Its `with_history` drops and refuses the same rows
 as the command, and `read_history` also says how many were repeats. `kiosk_cash/report` writes a
 plan as text, or a trip with `trip_list` and `trip_explanation`. Only the command touches files.
@@ -123,24 +142,29 @@ plan as text, or a trip with `trip_list` and `trip_explanation`. Only the comman
 
 `kiosk_cash.plan` and `plan_trip` return for any agents and any van, given enough time and memory.
 The only panic that the proof allows needs 2^63 refusals by one agent. In every plan, whether or not
-it counts deposits:
+it counts deposits or has a cash limit:
 - The bundles delivered and kept back add up to the bundles loaded.
 - No agent gets more cash than their balance can pay for.
 - Every minimum is met as far as its agent can pay. If the van is too small for that, all of it goes
   to the minimums, evenly, and the plan says how far each falls short.
-- Each further bundle goes to the agent who gains most from it, of those who can pay for it and whom
-  it helps. Several go together only if fewer would help nobody, and then to the agent who gains most
-  from that many. A tie goes to the agent who is listed first.
+- Only a minimum may take a till above the cash limit: an agent who gets more than their minimum
+  holds no more than the limit as the van leaves.
+- Each further bundle goes to the agent who gains most from it, of those who can pay for it, have room
+  for it and whom it helps. Several go together only if fewer would help none of those, and then to
+  the agent who gains most from that many. A tie goes to the agent who is listed first.
 - Cash beyond a minimum leaves its agent refusing fewer withdrawals in the replay and, if deposits
   are counted, fewer customers in all. No number of the bundles kept back would do that for an agent
-  who can pay for them.
+  who can pay for them and has room for them.
 - The counts of refused withdrawals and refused deposits, without the delivery and with it, are
   those of a replay that takes each day's requests in order, and serves exactly those that the cash
   or the balance covers. The top-up is taken from the balance.
 
+If no delivery of a plan without a limit would take a till above some amount, the plan with that
+amount as its limit is exactly the same.
+
 In every trip:
 - The deliveries, the awards and the bundles kept back are exactly those of a plan that counts
-  deposits.
+  deposits, and has the same cash limit. The rules below hold whatever that limit is.
 - No agent hands over more cash than they hold, and no more bundles are collected than allowed.
   None come from an agent who gets a delivery, or whose minimum is above 0.
 - A collection leaves its agent refusing fewer deposits, and fewer customers in all. Nobody refuses
@@ -169,14 +193,16 @@ refusals. The ranges of amounts are checked at run time, where they come in.
   read back the same. Drawn amounts in five regional styles have to be read as meant or refused. A
   row has to be refused unless exactly one agent has its name. Other bad sheets are tried by fixed
   examples, as are the warning that there are no times and the lines given for an id's clash.
-- **The printed list, awards and collections.** On drawn sheets, with each option and with neither,
+- **The printed list, awards and collections.** On drawn sheets, with each option and with none,
   the command has to print every name and figure that a slow, separate model gives, and who would
   refuse more customers in all, whatever rows are repeated. The library's plans and trips are
   compared with that model too. The columns' padding is tried by fixed examples.
+- **The warning that a minimum passes the cash limit,** against the same model. Drawn trips also have
+  to be the same, collections included, under a limit that no delivery would pass.
 - **The command line and exit codes,** by fixed examples. Lost output is tried on the built program,
   with a full disk, no standard output, and a reader that stops partway.
 - **Use from another project:** a script adds the package to a new one, plans the sample there,
   and asks for each option.
-- **Size:** the built program plans one uniform district of 900,000 requests, and again with ids
-  and 300,000 repeats. It collects in another of that size. The times and memory above were
-  measured by hand.
+- **Size:** the built program plans one uniform district of 900,000 requests, again with a cash
+  limit, and again with ids and 300,000 repeats. It collects in another of that size. The times and
+  memory above were measured by hand.
