@@ -140,31 +140,35 @@ plan as text, or a trip with `trip_list` and `trip_explanation`. Only the comman
 
 ## What's proved
 
-`kiosk_cash.plan` and `plan_trip` return for any agents and any van, given enough time and memory.
-The only panic that the proof allows needs 2^63 refusals by one agent. In every plan, whether or not
-it counts deposits or has a cash limit:
+These rules are proved of the library's `plan` and `plan_trip`. Reading the sheets and the options,
+and printing the list, are only tested, apart from two steps that are named below.
+
+Both functions return for any agents and any van, given enough time and memory. The only panic that
+the proof allows needs 2^63 refusals by one agent.
+
+In every plan, whether or not it counts deposits or has a cash limit:
 - The bundles delivered and kept back add up to the bundles loaded.
 - No agent gets more cash than their balance can pay for.
 - Every minimum is met as far as its agent can pay. If the van is too small for that, all of it goes
   to the minimums, evenly, and the plan says how far each falls short.
-- Only a minimum may take a till above the cash limit: an agent who gets more than their minimum
-  holds no more than the limit as the van leaves.
+- An agent who gets more than their minimum holds no more than the cash limit as the van leaves. A
+  minimum itself may take a till above the limit.
 - Each further bundle goes to the agent who gains most from it, of those who can pay for it, have room
   for it and whom it helps. Several go together only if fewer would help none of those, and then to
   the agent who gains most from that many. A tie goes to the agent who is listed first.
-- Cash beyond a minimum leaves its agent refusing fewer withdrawals in the replay and, if deposits
-  are counted, fewer customers in all. No number of the bundles kept back would do that for an agent
-  who can pay for them and has room for them.
+- Cash beyond a minimum helps: its agent refuses fewer withdrawals in the replay than with the
+  minimum alone and, if deposits are counted, fewer customers in all. A minimum can do harm, so an
+  agent who has one may still refuse more than with no delivery.
+- No number of the bundles kept back would help an agent who can pay for them and has room for them.
 - The counts of refused withdrawals and refused deposits, without the delivery and with it, are
   those of a replay that takes each day's requests in order, and serves exactly those that the cash
   or the balance covers. The top-up is taken from the balance.
 
-If no delivery of a plan without a limit would take a till above some amount, the plan with that
-amount as its limit is exactly the same.
+A cash limit leaves the plan exactly the same if no delivery would have taken a till above it.
 
 In every trip:
 - The deliveries, the awards and the bundles kept back are exactly those of a plan that counts
-  deposits, and has the same cash limit. The rules below hold whatever that limit is.
+  deposits and has the same cash limit. The rules below hold whatever that limit is.
 - No agent hands over more cash than they hold, and no more bundles are collected than allowed.
   None come from an agent who gets a delivery, or whose minimum is above 0.
 - A collection leaves its agent refusing fewer deposits, and fewer customers in all. Nobody refuses
@@ -173,14 +177,12 @@ In every trip:
   agent's. When collecting stops, no lot that helps fits in what's left of the number allowed.
 - A pickup's counts are those of the same replay, with the collected cash moved to the balance.
 
-The step that drops one agent's repeats is proved, for calls that return. It keeps, in order, just
-the rows whose id is blank or is new for their date. It refuses a row exactly when an earlier one
-has its date and id, but another time, kind or amount. A copy of an accepted row that has an id is
-never refused, and changes none of the requests.
-
-The function that sorts one agent's rows into days is proved too, for calls that return. It makes
-one day for each date, and each row lands exactly once, in order of time, and at equal times in the
-order that it was given.
+Two steps in reading an agent's rows are proved to give the right answer, though not to always finish:
+- **Dropping repeats** keeps, in order, just the rows whose id is blank or is new for their date. It
+  refuses a row exactly when an earlier one has its date and id, but another time, kind or amount. A
+  copy of an accepted row that has an id is never refused, and changes none of the requests.
+- **Sorting into days** makes one day for each date. Each row lands exactly once, in order of time,
+  and rows with equal times keep their order.
 
 The proofs stop there. They don't say that a call is quick, or that no other plan would prevent more
 refusals. The ranges of amounts are checked at run time, where they come in.
