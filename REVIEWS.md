@@ -42,3 +42,62 @@ README.md or NOTES.md allows each of these, so none is counted as a bug. Each ex
 
 Also seen: if `--cash-limit` is given twice, the last one wins with no warning. Case is matched by
 Unicode's default rules, so a row for `IŞIK` is refused where the agent is listed as `Işık`.
+
+## 2027-01-08, second review, at 5d86b4b: no bug found
+
+### What was tried
+- The tickets' promises that nothing changes, against builds of 8478200, 358063a and 3234052. On
+  3,000 random districts, the first gave the same bundles, and the other two the same text. They also
+  took about the same time on a month of 4.8 million requests.
+- 30,000 pairs of sheets with a few bytes changed. None panicked. The 1,344 that 8478200 accepts
+  still get the same bundles.
+- Byte-order marks, other encodings and line endings, invisible characters, names that hold line
+  breaks or escapes, an id's clash after cells of several lines, and empty values for options.
+- Standard error closed or full, a limit on file size, and the list piped back in.
+- Speed by shape. That month took 2 to 6 s with each of six spellings of dates, no times, names in
+  other scripts or 25 more columns. A year for 60 agents took 13 s. See 7 below for the slow shapes.
+- The library from another project: a history read twice, an empty day, and a trip with no agents.
+- The gaps that README.md and NOTES.md name, and that the first review doesn't list.
+
+### For the owner to decide, worst first
+These add to the six above. Each follows the rules as written, so none is counted as a bug, and each
+list comes with exit code 0. Unless a case says otherwise, the options are
+`--bundles 1 --bundle-value 1000`, and agents have no cash and a balance of 9000.
+
+1. **A small delivery blocks a far better collection.** `Ada,5000,1000,` has one withdrawal of 5500,
+   and a deposit of 1500 on each of 30 other days. With `--collect 5`, she's sold a bundle, which
+   takes all her balance, and still refuses 30 customers. With `--bundles 0`, a bundle is collected
+   and she refuses 1. So an empty van does better than a loaded one, and the list doesn't show it.
+2. **A missing or short history reads as little need, with no warning.**
+   - Old has one withdrawal of 100 on each of 30 days. New has ten on each of the last two. Old wins
+     the bundle, though New turns away ten times as many a day.
+   - An agent whom the export left out shows 0 refused, just as one who is well stocked does. A sheet
+     of headings alone gives that for everyone.
+3. **A day can be replayed in the wrong order, with no warning.** Ada takes a deposit of 500 and then
+   pays out 500, so she needs nothing. Bo, listed second, has one withdrawal of 500. Ada wins his
+   bundle if:
+   - her times are `9:30` and `1:30`, from a 12-hour clock with no AM or PM, or
+   - both are at `09:00`, and the export lists the newest first.
+4. **A collection can empty a till for a slight gain.** `Ada,1000,0,` has ten withdrawals of 100 on
+   each of 14 days, and nine deposits of 50 on each of 16 others. With `--bundles 0 --collect 1`, the
+   van takes all her cash. She goes from refusing 144 deposits to refusing 140 withdrawals, where she
+   had refused none. The columns show it, but no line below the totals does.
+5. **A row of totals is taken for an agent.** With `Ada,0,9000,`, `Hill,0,9000,2`, `Total,0,18000,2`
+   and `--bundles 3`, Total gets the bundle that would have prevented Ada's one refusal. A village
+   that's listed again with two spaces in its name also gets its minimum twice. The list shows both.
+6. **Stray characters can drop or double a request, with no warning.**
+   - Two of Bo's rows in a row end in a ditto mark, `"`, typed by hand under `note`. CSV reads the
+     second row as part of the first one's note, so he has one refusal and loses a tie to Ada.
+   - A repeated row counts twice if one copy's id has lost its leading zeros (`00123` and `123`), or
+     ends in a zero-width space. Either wins Bo a bundle that the tie gives to Ada. NOTES.md says
+     that "spaces of any kind" are trimmed, but U+200B and U+FEFF aren't.
+7. **Very many agents, or one very busy one, are slow.** 100,000 agents with 4.9 million requests took
+   32 s for 150,000 bundles, and were stopped after 200 s for a million. One agent with 1.8 million
+   requests took 45 s for 2,928 bundles, with `--collect` on.
+
+Also seen:
+- Each day starts afresh, so `Ada,1000,90000,` with a withdrawal of 1000 on each of 30 days gets
+  nothing from a van of 10, though her cash lasts one day.
+- If standard error is full or closed, the warning that a minimum passes the cash limit is lost, and
+  the exit code is still 0.
+- `--help` on a full disk says that it couldn't write, but exits with 101, where a lost list gives 3.
