@@ -1043,3 +1043,57 @@ test "drawn sheets print the model's list and warnings under a cash limit" (seed
     }
   })
 }
+
+const ada_and_bo = "Ada,0,9000,\nBo,0,9000,"
+const one_bundle = "--bundles 1 --bundle-value 1000"
+
+fn sheet_warning(sheet: Str, message: Str) -> Text { "kiosk-cash: {sheet}: warning: {message}\n" }
+
+test "an agent whom the export missed is warned of" with scenarios {
+  requests = "agent,date,time,kind,amount\nAda,2027-01-04,09:00,withdrawal,500\n"
+  list = """
+    Agent  Bundles      Cash  Withdrawals refused  After  Deposits refused  After  Minimum
+    Ada          1  1,000.00                    1      0                 0      0
+    Bo           0      0.00                    0      0                 0      0
+
+    Bundles: 1 delivered, 0 kept back.
+    Withdrawals refused in the replay: 1 before, 0 after.
+    Deposits refused in the replay: 0 before, 0 after.
+
+    """
+  warning = sheet_warning("requests", "Bo has no requests")
+  scenarios.run(main, autostart: false, () => {
+    expect run_on(ada_and_bo, requests, one_bundle)
+      == CommandResult { stdout: list, stderr: warning }
+  })
+}
+
+test "a short history is warned of, and isn't scaled" with scenarios {
+  requests = """
+    agent,date,time,kind,amount
+    Old,2027-01-01,09:00,withdrawal,100
+    Old,2027-01-02,09:00,withdrawal,100
+    Old,2027-01-03,09:00,withdrawal,100
+    Old,2027-01-04,09:00,withdrawal,100
+    Old,2027-01-05,09:00,withdrawal,100
+    New,2027-01-04,09:00,withdrawal,100
+    New,2027-01-04,10:00,withdrawal,100
+    New,2027-01-05,09:00,withdrawal,100
+    New,2027-01-05,10:00,withdrawal,100
+    """
+  list = """
+    Agent  Bundles      Cash  Withdrawals refused  After  Deposits refused  After  Minimum
+    Old          1  1,000.00                    5      0                 0      0
+    New          0      0.00                    4      4                 0      0
+
+    Bundles: 1 delivered, 0 kept back.
+    Withdrawals refused in the replay: 9 before, 4 after.
+    Deposits refused in the replay: 0 before, 0 after.
+
+    """
+  warning = sheet_warning("requests", "New has requests on only 2 of 5 dates")
+  scenarios.run(main, autostart: false, () => {
+    expect run_on("Old,0,9000,\nNew,0,9000,", requests, one_bundle)
+      == CommandResult { stdout: list, stderr: warning }
+  })
+}
