@@ -1,7 +1,7 @@
 // These tests run the real main on a simulated machine.
 import random
 import server/scenarios { CommandResult, run_command, start_command, write_file }
-import ./drawn_sheets { agents_sheet, names, requests_sheet }
+import ./drawn_sheets { DrawnRequests, agents_sheet, names, requests_sheet }
 import ./model {
   ModelAgent, ModelAward, ModelPlan, model_bundle, model_plan, model_trip, random_agent,
   random_agent_or_town, random_unit,
@@ -162,6 +162,26 @@ fn expected_lots(heading: Str, awards: [ModelAward], model: ModelPlan) -> Text {
   text
 }
 
+fn expected_warnings(agents: [Agent], requests: DrawnRequests) -> Text {
+  var warnings = ""
+  if not requests.sheet.lower_ascii().contains("time") { warnings.add(no_times_warning) }
+  if requests.repeats > 0 {
+    warnings.add(repeats_warning(requests.repeats.with_noun("repeated row")))
+  }
+
+  for agent in agents {
+    present = agent.days.count(day => not day.is_empty())
+    absent = requests.date_count - present
+    if present == 0 {
+      warnings.add(no_requests_warning(agent.name))
+    } else if absent > present {
+      warnings.add(short_history_warning(agent.name, present, requests.date_count))
+    }
+  }
+
+  warnings
+}
+
 test "drawn sheets print the model's list and awards" (seed: u64) with scenarios {
   var rng = random.new(seed)
   drawn = rng.sample(names, rng.between(0, names.size)).map(name => random_agent(edit rng, name))
@@ -173,11 +193,7 @@ test "drawn sheets print the model's list and awards" (seed: u64) with scenarios
     write_file("agents", agents_sheet(edit rng, agents))
     requests = requests_sheet(edit rng, agents)
     write_file("requests", requests.sheet)
-    var warning = ""
-    if not requests.sheet.lower_ascii().contains("time") { warning.add(no_times_warning) }
-    if requests.repeats > 0 {
-      warning.add(repeats_warning(requests.repeats.with_noun("repeated row")))
-    }
+    warning = expected_warnings(agents, requests)
 
     // The first van often can't cover the minimums, and the second often has bundles to spare.
     for loaded in [rng.below(5), rng.between(5, 25)] {
@@ -1048,6 +1064,11 @@ const ada_and_bo = "Ada,0,9000,\nBo,0,9000,"
 const one_bundle = "--bundles 1 --bundle-value 1000"
 
 fn sheet_warning(sheet: Str, message: Str) -> Text { "kiosk-cash: {sheet}: warning: {message}\n" }
+fn no_requests_warning(name: Str) -> Text { sheet_warning("requests", "{name} has no requests") }
+
+fn short_history_warning(name: Str, present: Int, date_count: Int) -> Text {
+  sheet_warning("requests", "{name} has requests on only {present} of {date_count} dates")
+}
 
 test "an agent whom the export missed is warned of" with scenarios {
   requests = "agent,date,time,kind,amount\nAda,2027-01-04,09:00,withdrawal,500\n"
@@ -1095,5 +1116,31 @@ test "a short history is warned of, and isn't scaled" with scenarios {
   scenarios.run(main, autostart: false, () => {
     expect run_on("Old,0,9000,\nNew,0,9000,", requests, one_bundle)
       == CommandResult { stdout: list, stderr: warning }
+  })
+}
+
+test "a sheet of headings alone warns of every agent, in their order" with scenarios {
+  scenarios.run(main, autostart: false, () => {
+    ran = run_on("Zoe,0,9000,\nAda,0,9000,", "agent,date,time,kind,amount,id\n", one_bundle)
+    expect ran.exit_code == 0
+    expect ran.stderr == no_requests_warning("Zoe") + no_requests_warning("Ada")
+  })
+}
+
+// Nobody has all four dates, and two of them are spelled in two ways.
+test "exactly half of the sheet's dates is enough" with scenarios {
+  requests = """
+    agent,date,time,kind,amount,id
+    Ada,2027-01-01,09:00,withdrawal,100,
+    Ada,2027-01-02,09:00,withdrawal,100,
+    Bo,2027-01-03,09:00,deposit,100,
+    Bo,9999-12-31,09:00,deposit,0,
+    Bo,2027-01-03T00:00:00,09:00,deposit,100,
+    CY,2027-01-01,09:00,withdrawal,100,
+    cy,2027-01-01 0:00:00,10:00,withdrawal,100,
+    """
+  scenarios.run(main, autostart: false, () => {
+    ran = run_on("{ada_and_bo}\nCy,0,9000,", requests, one_bundle)
+    expect ran.exit_code == 0 and ran.stderr == short_history_warning("Cy", 1, 4)
   })
 }
