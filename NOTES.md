@@ -69,6 +69,8 @@
 - Ids are compared exactly, once spaces of any kind around them are trimmed.
 - Rows that share an agent, a date and an id, but differ in the value of their time, kind or amount,
   are refused. The message gives the id, the request's first line and the first line that differs.
+- A history is short by the dates on which the sheet has any request, and not by the calendar. An
+  agent with no requests gets just the one warning. Both warnings name the file of requests.
 - The count of repeats on standard error is of the rows left out, so three copies are two repeats.
 - Extra zeros after an amount's point are allowed, except that exactly three places are refused,
   since `10.000` may mean ten thousand. `1,500` is refused, since its comma may be a decimal mark.

@@ -86,7 +86,10 @@ are matched without regard to case.
 | | `kind`, `amount` | `withdrawal` or `deposit`, in any mix of capitals, and how much |
 | | `id` | optional: the request's id, which may be blank |
 
-Include the requests that were refused, and cover the same period for every agent.
+Include the requests that were refused, and cover the same period for every agent. Nothing is scaled,
+so an agent whom the export missed, in whole or in part, looks well stocked. Standard error warns, in
+the agents' order, of each who has no requests (`Bo has no requests`), or has them on fewer than half
+of the sheet's dates (`New has requests on only 2 of 5 dates`).
 
 Exports may overlap if they have ids. Rows with the same agent, date and id are one request, which
 keeps the first row's place, and standard error says how many rows were left out. Ids are compared

@@ -33,6 +33,13 @@ pub data History {
   repeats: Int,  // rows that were left out, because an earlier one had their agent, date and id
 }
 
+// This is kept apart from `History`, since a new field there would break a caller's pattern that
+// lists them all.
+pub data RequestsSheet {
+  history: History,
+  date_count: Size,  // how many different dates the sheet has, over all its agents
+}
+
 pub type IdError = ledger.IdError
 
 pub data NameError { line: Int, name: Text, problem: NameProblem }
@@ -74,6 +81,12 @@ pub fn with_history(agents: [Agent], sheet: Str) -> List<Agent>
 // Does the same, and also says how many rows were repeats.
 pub fn read_history(agents: [Agent], sheet: Str) -> History
     fails NameError | IdError | csv.ParseError | csv.RecordError {
+  read_requests_sheet(agents, sheet).history
+}
+
+// Does the same, and adds what's needed to judge whether the sheet is complete.
+pub fn read_requests_sheet(agents: [Agent], sheet: Str) -> RequestsSheet
+    fails NameError | IdError | csv.ParseError | csv.RecordError {
   var positions = Map<Text, List<Int>>()
   for position, agent in agents {
     positions.get_or_insert(unicode.name_key(agent.name), []).push(position)
@@ -93,19 +106,21 @@ pub fn read_history(agents: [Agent], sheet: Str) -> History
     if not ledgers[position].add(Entry { visit, id }, line) { repeats += 1 }
   })
 
-  with_days =
-    List.filled_by(agents.size, i => { Agent { ..agents[i], days: days_of(ledgers[i].visits) } })
+  var with_days = List<Agent>(), dates = Set<time.Date>()
+  for position, agent in agents {
+    days = by_day(ledgers[position].visits)
+    dates.extend(days.map(day => day[0].date))
+    with_days.push(Agent { ..agent, days: days.map(requests_of) })
+  }
 
-  History { agents: with_days, repeats }
+  RequestsSheet { history: History { agents: with_days, repeats }, date_count: dates.size }
 }
 
 // Without a time column, `with_history` goes by the rows' order. That's wrong for a sheet whose
 // times are under another heading, so tell whoever supplied it.
 pub fn has_times(sheet: Str) -> Bool fails csv.ParseError { reader_of(sheet).names.has("time") }
 
-fn days_of(visits: [Visit]) -> List<Day> {
-  by_day(visits).map(day => day.map(visit => visit.request))
-}
+fn requests_of(day: [Visit]) -> Day { day.map(visit => visit.request) }
 
 // Sorts one agent's visits into days.
 fn by_day(visits: [Visit]) -> List<List<Visit>> {

@@ -5,7 +5,7 @@ import io
 import system
 import ../kiosk_cash { Agent, Amount, Plan, Van }
 import ../report
-import ../sheets
+import ../sheets { RequestsSheet }
 import ./written { WrittenAmount }
 
 type WrittenBundle = WrittenAmount where it.value >= 0.01, "must be at least 0.01"
@@ -35,20 +35,34 @@ data InputError { message: Text }
 
 fn load(options: Options) -> List<Agent> {
   agents = read_sheet(options.agents.path(), sheet => sheets.read_agents(sheet))
-  requests = options.requests.path()
-  read_sheet(requests, sheet => {
-    history = sheets.read_history(agents, sheet)
-    if not sheets.has_times(sheet) {
-      io.print_error("kiosk-cash: {requests}: warning: {no_times}")
+  load_history(agents, options.requests.path())
+}
+
+fn load_history(agents: [Agent], path: Path) -> List<Agent> {
+  read_sheet(path, sheet => {
+    RequestsSheet { history, date_count } = sheets.read_requests_sheet(agents, sheet)
+    if not sheets.has_times(sheet) { warn(path, no_times) }
+    if history.repeats > 0 {
+      warn(path, "left out {history.repeats.with_noun("repeated row")}")
     }
 
-    if history.repeats > 0 {
-      rows = history.repeats.with_noun("repeated row")
-      io.print_error("kiosk-cash: {requests}: warning: left out {rows}")
+    for agent in history.agents {
+      if thin_history(agent, date_count) is some(message) { warn(path, message) }
     }
 
     history.agents
   })
+}
+
+// Few requests mean few refusals, which the list can't tell from a well stocked till.
+fn thin_history(agent: Agent, date_count: Size) -> Text? {
+  if agent.days.is_empty() { return "{agent.name} has no requests" }
+  if agent.days.size * 2 >= date_count { return none }
+  "{agent.name} has requests on only {agent.days.size} of {date_count} dates"
+}
+
+fn warn(path: Path, message: Str) {
+  io.print_error("kiosk-cash: {path}: warning: {system.unquoted_line(message)}")
 }
 
 // Whatever goes wrong, the message names the file.

@@ -550,9 +550,10 @@ test "--count-deposits still meets a harmful minimum, and sells no cash just for
         1  Cattle Yard        2                   1
 
     """
+  warning = short_history_warning("School Road", 1, 3)
   scenarios.run(main, autostart: false, () => {
     expect run_on(agents, requests, "--bundles 5 --bundle-value 1000 --count-deposits --explain")
-      == CommandResult { stdout: list }
+      == CommandResult { stdout: list, stderr: warning }
   })
 }
 
@@ -633,12 +634,13 @@ test "--collect passes over a minimum, a delivery and a till that's short of a b
              1  Cy           1                   1
 
     """
+  warnings = ["Hill Village", "Bo", "Cy"].map(name => short_history_warning(name, 1, 3)).join("")
   scenarios.run(main, autostart: false, () => {
     expect run_on(
       agents,
       requests,
       "--bundles 1 --bundle-value 1000 --count-deposits --collect 9 --explain",
-    ) == CommandResult { stdout: list }
+    ) == CommandResult { stdout: list, stderr: warnings }
   })
 }
 
@@ -673,9 +675,10 @@ test "--collect takes the smallest lots first, and stops when none fits" with sc
              2  Bo           2                   2
 
     """
+  warnings = short_history_warning("Market Gate", 1, 3) + short_history_warning("Cy", 1, 3)
   scenarios.run(main, autostart: false, () => {
     expect run_on(agents, requests, "--bundles 0 --bundle-value 1000 --collect 5 --explain")
-      == CommandResult { stdout: list }
+      == CommandResult { stdout: list, stderr: warnings }
   })
 }
 
@@ -951,12 +954,13 @@ test "--cash-limit neither causes a collection nor stops one" with scenarios {
              2  Di           1                   1
 
     """
+  warnings = ["Ada", "Bo", "Cy"].map(name => short_history_warning(name, 1, 4)).join("")
   scenarios.run(main, autostart: false, () => {
     expect run_on(
       agents,
       requests,
       "--bundles 5 --bundle-value 1000 --cash-limit 2000 --collect 4 --explain",
-    ) == CommandResult { stdout: list }
+    ) == CommandResult { stdout: list, stderr: warnings }
   })
 }
 
@@ -1003,9 +1007,12 @@ test "a minimum is delivered above --cash-limit, with a warning" with scenarios 
     Deposits refused in the replay: 0 before, 0 after.
 
     """
+  warnings = no_requests_warning("Exact")
+    + no_requests_warning("Unpaid")
+    + overfilled_warning("Hill Village", "3,500.00")
   scenarios.run(main, autostart: false, () => {
     expect run_on(agents, requests, "--bundles 6 --bundle-value 1000 --cash-limit 2000")
-      == CommandResult { stdout: list, stderr: overfilled_warning("Hill Village", "3,500.00") }
+      == CommandResult { stdout: list, stderr: warnings }
   })
 }
 
@@ -1013,7 +1020,7 @@ test "a name can't add a line to the warning" with scenarios {
   scenarios.run(main, autostart: false, () => {
     options = "--bundles 1 --bundle-value 1 --cash-limit 0"
     ran = run_on("\"Ada\nBo\",0,1,1", "agent,date,time,kind,amount\n", options)
-    expect ran.stderr == overfilled_warning(`Ada\x0aBo`, "1.00")
+    expect ran.stderr == no_requests_warning(`Ada\x0aBo`) + overfilled_warning(`Ada\x0aBo`, "1.00")
   })
 }
 
