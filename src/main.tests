@@ -1151,3 +1151,65 @@ test "exactly half of the sheet's dates is enough" with scenarios {
     expect ran.exit_code == 0 and ran.stderr == short_history_warning("Cy", 1, 4)
   })
 }
+
+test "the list shows an uninsured till" with scenarios {
+  agents = "Hill,60000,90000,2\nLake,0,90000,2"
+  requests = "agent,date,time,kind,amount\nLake,2027-01-04,09:00,withdrawal,15000\n"
+  list = """
+    Agent  Bundles       Cash  Withdrawals refused  After  Deposits refused  After  Minimum
+    Hill         1  10,000.00                    0      0                 0      0  2, 1 short (van empty)
+    Lake         1  10,000.00                    1      1                 0      0  2, 1 short (van empty)
+
+    Bundles: 2 delivered, 0 kept back.
+    Withdrawals refused in the replay: 1 before, 1 after.
+    Deposits refused in the replay: 0 before, 0 after.
+    Hill's minimum takes their cash to 70,000.00, above the cash limit.
+
+    """
+  warnings = no_requests_warning("Hill") + overfilled_warning("Hill", "70,000.00")
+  scenarios.run(main, autostart: false, () => {
+    expect run_on(agents, requests, "--bundles 2 --bundle-value 10000 --cash-limit 50000")
+      == CommandResult { stdout: list, stderr: warnings }
+  })
+}
+
+test "uninsured tills come after those who would refuse more, and before the awards"
+    with scenarios {
+  agents = "Hill,2500,1000,1\nLake,2000,9000,1\nTown,5000,0,\nRidge,3000.50,9000,2\nAda,0,9000,"
+  requests = """
+    agent,date,time,kind,amount
+    Hill,2027-01-04,09:00,deposit,800
+    Lake,2027-01-04,09:00,withdrawal,500
+    Town,2027-01-04,09:00,deposit,700
+    Ridge,2027-01-04,09:00,withdrawal,500
+    Ada,2027-01-04,09:00,withdrawal,500
+    """
+  list = """
+    Agent  Bundles      Cash  Collect  Collected cash  Withdrawals refused  After  Deposits refused  After  Minimum
+    Hill         1  1,000.00        0            0.00                    0      0                 0      1  1
+    Lake         1  1,000.00        0            0.00                    0      0                 0      0  1
+    Town         0      0.00        1        1,000.00                    0      0                 1      0
+    Ridge        2  2,000.00        0            0.00                    0      0                 0      0  2
+    Ada          1  1,000.00        0            0.00                    1      0                 0      0
+
+    Bundles: 5 delivered, 1 kept back.
+    Bundles collected: 1 of 2 allowed.
+    Withdrawals refused in the replay: 1 before, 0 after.
+    Deposits refused in the replay: 1 before, 1 after.
+    Hill would refuse more customers in all: 0 before, 1 after.
+    Hill's minimum takes their cash to 3,500.00, above the cash limit.
+    Ridge's minimum takes their cash to 5,000.50, above the cash limit.
+
+    Award  Agent  Bundles  Refusals prevented
+        1  Ada          1                   1
+
+    Collection  Agent  Bundles  Refusals prevented
+             1  Town         1                   1
+
+    """
+  options = "--bundles 6 --bundle-value 1000 --collect 2 --cash-limit 3000 --explain"
+  warnings = overfilled_warning("Hill", "3,500.00") + overfilled_warning("Ridge", "5,000.50")
+  scenarios.run(main, autostart: false, () => {
+    expect run_on(agents, requests, options) == CommandResult { stdout: list, stderr: warnings }
+  })
+}
