@@ -1031,6 +1031,20 @@ fn expected_overfilled(model: ModelPlan, limit: Int, unit: Int) -> Text {
     .join("")
 }
 
+// This goes by what each till holds after the whole trip, and not by who has a minimum.
+fn expected_flags(model: ModelPlan, limit: Int, unit: Int) -> Text {
+  var flags = ""
+  for agent in model.agents {
+    till = agent.till_with(-agent.collected)
+    if agent.bundles > 0 and till > limit {
+      cash = money_text(till * unit)
+      flags.add("{agent.name}'s minimum takes their cash to {cash}, above the cash limit.\n")
+    }
+  }
+
+  flags
+}
+
 test "drawn sheets print the model's list and warnings under a cash limit" (seed: u64)
     with scenarios {
   var rng = random.new(seed)
@@ -1051,7 +1065,9 @@ test "drawn sheets print the model's list and warnings under a cash limit" (seed
       model = model_plan(drawn, loaded, count_deposits, limit)
       ran = run_command(command + cash_limit + option)
       expect CommandResult { ..ran, stdout: unpadded(ran.stdout) } == CommandResult {
-        stdout: expected_list(model, loaded, unit) + expected_awards(model),
+        stdout: expected_list(model, loaded, unit)
+          + expected_flags(model, limit, unit)
+          + expected_awards(model),
         stderr: sheet_warnings + expected_overfilled(model, limit, unit),
       }
     }
@@ -1060,6 +1076,7 @@ test "drawn sheets print the model's list and warnings under a cash limit" (seed
     ran = run_command("{command}{cash_limit} --collect {allowed}")
     expect CommandResult { ..ran, stdout: unpadded(ran.stdout) } == CommandResult {
       stdout: expected_list(trip, loaded, unit, allowed)
+        + expected_flags(trip, limit, unit)
         + expected_awards(trip)
         + expected_collections(trip),
       stderr: sheet_warnings + expected_overfilled(trip, limit, unit),
