@@ -1,11 +1,7 @@
 # Notes
 
 ## Open questions
-- **Should a minimum give way to the cash limit?** The ticket for `--cash-limit` says that no delivery
-  takes a till above the limit, and doesn't mention minimums. Rule 3 says that they come first. Where
-  a minimum doesn't fit, both can't hold, so rule 3 is kept: the minimum is delivered, that agent gets
-  nothing more, and the command warns of it. To stay within the cover, lower that minimum in the
-  sheet. If the limit should win, rule 3 has to change, and the list needs a new reason for "short".
+None.
 
 ## Rules that must always hold
 1. The bundles delivered and the bundles kept back add up to the bundles loaded.
@@ -38,6 +34,7 @@
 17. A cash limit that no delivery would pass without it changes nothing in the list.
 18. The cash limit plays no part in the replay, or in choosing collections once the deliveries are
     settled.
+19. The command's list flags exactly the agents who get a delivery and end above the cash limit.
 
 ## Other rules
 - If no single bundle helps anyone, the plan tries lots of two, of three and so on, and gives the
@@ -52,7 +49,8 @@
   holds, and the list says who is short. It's delivered even if the replay shows that it does harm,
   or if it takes the till above the cash limit.
 - For each agent whose minimum takes their till above the cash limit, or further above it, the command
-  warns on standard error. It prints its list and exits with 0. The library gives no warning.
+  flags them in the list, warns on standard error and exits with 0. The library's `delivery_list` and
+  `trip_list` aren't told the limit, so they have no such line.
 - A van that can't cover the minimums deals one bundle at a time to each agent who is still short.
 - A tie goes to the agent who is listed first, both for a minimum and for a gain.
 - The list names each agent whose refused withdrawals and deposits together would rise, even if a

@@ -65,9 +65,10 @@ amount. It's written as for `--bundle-value`, and may be 0.
   over cash nor stops them.
 
 **A minimum is still delivered, even if it takes the till above the limit,** since minimums come
-first. That agent gets nothing more, and standard error has a line such as
-`kiosk-cash: warning: Hill Village's minimum takes their cash to 3,500.00, above --cash-limit`.
-To stay within the cover, lower their minimum in the sheet.
+first. That agent gets nothing more. The list ends with a line for each such agent, in their order,
+such as `Hill's minimum takes their cash to 70,000.00, above the cash limit.` These come before what
+`--explain` adds, and standard error warns of the same agents. To stay within the cover, lower their
+minimum in the sheet.
 
 ### The sheets
 
@@ -135,7 +136,8 @@ in `deposits_refused_before` and `deposits_refused_after`.
 - `collections`: the lots collected, in order, in the same form as a plan's `awards`.
 
 Both take a limit too, as in `kiosk_cash.plan(agents, van, cash_limit: 50_000)`. They give no warning
-of a minimum that passes it, so to find one, add each delivery's `cash` to its agent's.
+of a minimum that passes it. `kiosk_cash.overfilled_tills(agents, plan, 50_000)` finds those, and
+`report.overfilled_notes(plan, tills)` writes the lines that the command adds to its list.
 
 `kiosk_cash/sheets` reads agents from CSV text. Its `with_history` drops and refuses the same rows
 as the command, and `read_history` also says how many were repeats. `kiosk_cash/report` writes a

@@ -62,6 +62,11 @@ pub data Trip {
   collections: List<Award>,  // how the collected bundles were chosen, in order
 }
 
+pub data Till {
+  agent: Int,   // a position in the list of agents
+  cash: Money,  // what the agent holds once their delivery is made
+}
+
 // Meets the minimums as far as the balances and the van allow, and then gives each bundle to the
 // agent for whom it would have prevented the most refused withdrawals.
 //
@@ -217,6 +222,40 @@ pub fn plan_trip(agents: [Agent], van: Van, collect: Size, cash_limit: Amount? =
   collections = award(agents, bundle, :collect, collect, edit held)
   pickups = List.filled_by(agents.size, i => pickup_for(agents[i], bundle, given[i], held[i]))
   Trip { plan: made, allowed: collect, pickups, collections }
+}
+
+// The tills that a plan for these agents takes above the limit, or further above it. If the plan
+// was made with that limit, only a minimum can do so.
+pub fn overfilled_tills(agents: [Agent], made: Plan, cash_limit: Amount?) -> List<Till> {
+  require made.deliveries.size == agents.size
+
+  // The van leaves no cash in an uninsured till that isn't listed.
+  claim every i, delivery in made.deliveries {
+    if cash_limit is some(limit) and delivery.bundles > 0 {
+      agents[i].cash.units + delivery.cash.units <= limit.units
+        or any till in result { till.agent == i }
+    }
+  }
+
+  // There are no false alarms, and each till is listed once, in the agents' order.
+  claim every till in result {
+    0 <= till.agent < agents.size
+      and made.deliveries[till.agent].bundles > 0
+      and till.cash.units == agents[till.agent].cash.units + made.deliveries[till.agent].cash.units
+      and cash_limit is some(limit)
+      and till.cash > limit
+  }
+
+  claim every i in 1..result.size { result[i - 1].agent < result[i].agent }
+
+  limit = cash_limit else return []
+  var tills = List<Till>()
+  for i, delivery in made.deliveries {
+    cash = agents[i].cash + delivery.cash
+    if delivery.bundles > 0 and cash > limit { tills.push(Till { agent: i, cash }) }
+  }
+
+  tills
 }
 
 // A limit that none of the deliveries would pass changes nothing.

@@ -3,7 +3,7 @@
 pub module
 
 import unicode
-import ./kiosk_cash { Award, Delivery, Plan, Trip }
+import ./kiosk_cash { Award, Delivery, Plan, Till, Trip }
 
 // A row for each agent, then the totals, and then the agents who would refuse more customers.
 pub fn delivery_list(plan: Plan) -> Text {
@@ -36,6 +36,18 @@ pub fn trip_list(trip: Trip) -> Text {
     + bundle_totals(trip.plan)
     + "Bundles collected: {collected} of {trip.allowed} allowed.\n"
     + refusal_totals(visits)
+}
+
+// A line for each of the plan's `overfilled_tills`, to put at the end of either list.
+pub fn overfilled_notes(plan: Plan, tills: [Till]) -> Text {
+  var notes = ""
+  for till in tills {
+    name = plan.deliveries[till.agent].agent
+    cash = till.cash.text().with_commas()
+    notes.add(safe_line("{name}'s minimum takes their cash to {cash}, above the cash limit."))
+  }
+
+  notes
 }
 
 // A row for each award, in the order that they were made.
@@ -129,7 +141,8 @@ fn harm_note(delivery: Delivery) -> Text {
   after = delivery.refused_after + delivery.deposits_refused_after
   if after <= before { return "" }
 
-  // As a table of one cell, the name is made safe to print just as it is in the list.
-  note = "{delivery.agent} would refuse more customers in all: {before} before, {after} after."
-  unicode.format_table([[note]], [:left])
+  safe_line("{delivery.agent} would refuse more customers in all: {before} before, {after} after.")
 }
+
+// As a table of one cell, a note has its name made safe to print just as it is in the list.
+fn safe_line(note: Str) -> Text { unicode.format_table([[note]], [:left]) }

@@ -71,19 +71,18 @@ fn read_sheet<E: Shown>(path: Path, parse: fn(Str) -> List<Agent> fails E) -> Li
   parse(sheet) catch e { fail InputError { message: "{path}: {e}" } }
 }
 
-// A minimum is delivered whatever the limit, and the list doesn't show what a till will hold.
-fn warn_of_overfilled_tills(agents: [Agent], plan: Plan, cash_limit: Amount?) {
-  limit = cash_limit else return
-  for i, delivery in plan.deliveries {
-    till = agents[i].cash + delivery.cash
-    if delivery.bundles > 0 and till > limit {
-      name = system.unquoted_line(delivery.agent)
-      cash = till.text().with_commas()
-      io.print_error(
-        "kiosk-cash: warning: {name}'s minimum takes their cash to {cash}, above --cash-limit"
-      )
-    }
+// Warns of each till that a minimum takes above the limit, and returns the list's lines for them.
+fn flag_overfilled_tills(agents: [Agent], plan: Plan, cash_limit: Amount?) -> Text {
+  tills = kiosk_cash.overfilled_tills(agents, plan, cash_limit)
+  for till in tills {
+    name = system.unquoted_line(agents[till.agent].name)
+    cash = till.cash.text().with_commas()
+    io.print_error(
+      "kiosk-cash: warning: {name}'s minimum takes their cash to {cash}, above --cash-limit"
+    )
   }
+
+  report.overfilled_notes(plan, tills)
 }
 
 fn output_for(agents: [Agent], options: Options) -> Text {
@@ -91,14 +90,13 @@ fn output_for(agents: [Agent], options: Options) -> Text {
   cash_limit = options.cash_limit?.value
   if options.collect is some(allowed) {
     trip = kiosk_cash.plan_trip(agents, van, allowed, cash_limit)
-    warn_of_overfilled_tills(agents, trip.plan, cash_limit)
-    return report.trip_list(trip)
-      + if options.explain { "\n" + report.trip_explanation(trip) } else { "" }
+    list = report.trip_list(trip) + flag_overfilled_tills(agents, trip.plan, cash_limit)
+    return list + if options.explain { "\n" + report.trip_explanation(trip) } else { "" }
   }
 
   plan = kiosk_cash.plan(agents, van, options.count_deposits, cash_limit)
-  warn_of_overfilled_tills(agents, plan, cash_limit)
-  report.delivery_list(plan) + if options.explain { "\n" + report.explanation(plan) } else { "" }
+  list = report.delivery_list(plan) + flag_overfilled_tills(agents, plan, cash_limit)
+  list + if options.explain { "\n" + report.explanation(plan) } else { "" }
 }
 
 fn main() -> u8 {

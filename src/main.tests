@@ -1005,6 +1005,7 @@ test "a minimum is delivered above --cash-limit, with a warning" with scenarios 
     Bundles: 4 delivered, 2 kept back.
     Withdrawals refused in the replay: 2 before, 1 after.
     Deposits refused in the replay: 0 before, 0 after.
+    Hill Village's minimum takes their cash to 3,500.00, above the cash limit.
 
     """
   warnings = no_requests_warning("Exact")
@@ -1016,11 +1017,13 @@ test "a minimum is delivered above --cash-limit, with a warning" with scenarios 
   })
 }
 
-test "a name can't add a line to the warning" with scenarios {
+test "a name can't add a line to a warning, or to the list's flags" with scenarios {
   scenarios.run(main, autostart: false, () => {
     options = "--bundles 1 --bundle-value 1 --cash-limit 0"
     ran = run_on("\"Ada\nBo\",0,1,1", "agent,date,time,kind,amount\n", options)
     expect ran.stderr == no_requests_warning(`Ada\x0aBo`) + overfilled_warning(`Ada\x0aBo`, "1.00")
+    expect ran.stdout.lines().last()
+      == "Ada\u{fffd}Bo's minimum takes their cash to 1.00, above the cash limit."
   })
 }
 

@@ -24,16 +24,17 @@ Withdrawals refused in the replay: 900000 before, 0 after.
 Deposits refused in the replay: 0 before, 0 after.
 END
 
-# A cash limit of 2,500 leaves room for two bundles, but the minimums are delivered, with a warning.
+# A cash limit of 2,500 leaves room for two bundles, but the minimums are delivered, and flagged.
 "$PROGRAM" agents.csv requests.csv --bundles 5000 --bundle-value 1000 --cash-limit 2500 \
   > limited 2> message
-tail -n 3 limited > totals
+tail -n 103 limited | head -n 3 > totals
 diff - totals <<END
 Bundles: 2200 delivered, 2800 kept back.
 Withdrawals refused in the replay: 900000 before, 270000 after.
 Deposits refused in the replay: 0 before, 0 after.
 END
 test "$(grep -c "minimum takes their cash to 4,000.00, above --cash-limit" message)" = 100
+test "$(tail -n 100 limited | grep -c "takes their cash to 4,000.00, above the cash limit")" = 100
 
 # The same requests with ids, and then a third of them again, give the same list.
 awk 'NR == 1 { print $0 ",id"; next } { print $0 ",T" NR }' requests.csv > with_ids.csv
