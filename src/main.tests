@@ -15,6 +15,9 @@ const sample_command = "agents requests --bundles 7 --bundle-value 10000"
 const no_times_warning =
   "kiosk-cash: requests: warning: there's no time column, so the rows' order decides\n"
 
+const no_ids_warning =
+  "kiosk-cash: requests: warning: there's no id column, so any repeated rows count twice\n"
+
 fn with_sample(scene: fn()) {
   files = [("agents", sample_agents), ("requests", sample_requests)]
   scenarios.run(main, autostart: false, files: files.map(x => (x.0, x.1.bytes)), scene)
@@ -1231,5 +1234,33 @@ test "uninsured tills come after those who would refuse more, and before the awa
   warnings = overfilled_warning("Hill", "3,500.00") + overfilled_warning("Ridge", "5,000.50")
   scenarios.run(main, autostart: false, () => {
     expect run_on(agents, requests, options) == CommandResult { stdout: list, stderr: warnings }
+  })
+}
+
+// Bo wins the bundle if his repeat counts, and otherwise the tie goes to Ada.
+fn run_with_ids_under(heading: Str) -> CommandResult {
+  requests = """
+    agent,date,time,kind,amount,{heading}
+    Ada,2027-01-04,09:00,withdrawal,500,T1
+    Bo,2027-01-04,09:00,withdrawal,500,T2
+    Bo,2027-01-04,09:00,withdrawal,500,T2
+    """
+  run_on(ada_and_bo, requests, one_bundle)
+}
+
+test "ids under another heading aren't read, and the command says so" with scenarios {
+  list = """
+    Agent  Bundles      Cash  Withdrawals refused  After  Deposits refused  After  Minimum
+    Ada          0      0.00                    1      1                 0      0
+    Bo           1  1,000.00                    2      0                 0      0
+
+    Bundles: 1 delivered, 0 kept back.
+    Withdrawals refused in the replay: 3 before, 1 after.
+    Deposits refused in the replay: 0 before, 0 after.
+
+    """
+  scenarios.run(main, autostart: false, () => {
+    expect run_with_ids_under("Transaction ID")
+      == CommandResult { stdout: list, stderr: no_ids_warning }
   })
 }
