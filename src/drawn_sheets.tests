@@ -29,7 +29,7 @@ pub fn agents_sheet(edit rng: Rng, agents: [Agent]) -> Text {
 
 data Row { agent: Text, date: Text, time: Text, request: Request, id: Text }
 
-pub data DrawnRequests { sheet: Text, repeats: Int, date_count: Int }
+pub data DrawnRequests { sheet: Text, has_ids: Bool, repeats: Int, date_count: Int }
 
 // The only order that's kept is that of rows with the same agent, date and time. An empty day has
 // no rows, so it won't be read back.
@@ -69,7 +69,7 @@ pub fn requests_sheet(edit rng: Rng, agents: [Agent]) -> DrawnRequests {
   cells = rows.map(row => request_cells(edit rng, row))
   sheet = sheet_of(edit rng, headings[..if has_ids { 6 } else { 5 }], cells)
   date_count = dates.count(date => rows.any(row => row.date == date))
-  DrawnRequests { sheet, repeats: rows.size - originals.size, date_count }
+  DrawnRequests { sheet, has_ids, repeats: rows.size - originals.size, date_count }
 }
 
 // Every agent's every day uses the same ids, and neighbors differ only in case.

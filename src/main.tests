@@ -168,6 +168,7 @@ fn expected_lots(heading: Str, awards: [ModelAward], model: ModelPlan) -> Text {
 fn expected_warnings(agents: [Agent], requests: DrawnRequests) -> Text {
   var warnings = ""
   if not requests.sheet.lower_ascii().contains("time") { warnings.add(no_times_warning) }
+  if not requests.has_ids { warnings.add(no_ids_warning) }
   if requests.repeats > 0 {
     warnings.add(repeats_warning(requests.repeats.with_noun("repeated row")))
   }
@@ -1262,5 +1263,19 @@ test "ids under another heading aren't read, and the command says so" with scena
   scenarios.run(main, autostart: false, () => {
     expect run_with_ids_under("Transaction ID")
       == CommandResult { stdout: list, stderr: no_ids_warning }
+  })
+}
+
+test "whatever their heading, ids are used or the command says that they weren't" with scenarios {
+  heading = each("", " ", "\u{a0}", "\u{200b}", "\u{feff}")
+    + each("id", "ID", "ids", "request_id", "reference", "")
+    + each("", "\t", "\u{a0}", "\u{200b}", " no.")
+
+  scenarios.run(main, autostart: false, () => {
+    ran = run_with_ids_under(heading)
+    counted_once = ran.stdout.contains("Withdrawals refused in the replay: 2 before")
+    expect ran.exit_code == 0
+    expect ran.stderr
+      == if counted_once { repeats_warning("1 repeated row") } else { no_ids_warning }
   })
 }
