@@ -60,6 +60,7 @@ None.
 - Like `--bundles`, `--collect` refuses a number above 2^56 as out of range.
 - The `time` column is optional. Times under another heading are ignored, and the rows' order
   decides. The command warns of that, prints its list and exits with 0.
+- A sheet with no `id` column is warned of even if it has no rows. One whose ids are all blank isn't.
 - Times are cut to the millisecond, so requests within the same one keep the rows' order, and rows
   that share an id agree on the time if they're within the same one.
 - An hour may have one digit, on a clock of 24 hours. That includes the midnight that a spreadsheet

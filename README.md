@@ -85,7 +85,7 @@ are matched without regard to case.
 | | `date` | such as `2027-01-04` |
 | | `time` | such as `09:30`, `9:30` or `21:30:15`, on a clock of 24 hours. At equal times the rows' order decides. It does without this column too, with a warning |
 | | `kind`, `amount` | `withdrawal` or `deposit`, in any mix of capitals, and how much |
-| | `id` | optional: the request's id, which may be blank |
+| | `id` | the request's id, which may be blank. It does without this column too, with a warning |
 
 Include the requests that were refused, and cover the same period for every agent. Nothing is scaled,
 so an agent whom the export missed, in whole or in part, looks well stocked. Standard error warns, in
@@ -97,8 +97,11 @@ keeps the first row's place, and standard error says how many rows were left out
 exactly, case included, without the spaces around them. If such rows differ in time, kind or amount,
 the sheet is refused, with the id and both lines.
 
+Ids are read only under the heading `id`. A sheet with no such column, like the sample, gets the
+warning `there's no id column, so any repeated rows count twice`.
+
 Two faults in a sheet can't be seen, and may change the plan with no warning:
-- Repeats without ids count twice.
+- Repeats whose ids are blank count twice.
 - A file that's cut off within its last cell can read as whole, as when `1500` becomes `15`.
 
 ### Speed

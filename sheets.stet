@@ -120,6 +120,10 @@ pub fn read_requests_sheet(agents: [Agent], sheet: Str) -> RequestsSheet
 // times are under another heading, so tell whoever supplied it.
 pub fn has_times(sheet: Str) -> Bool fails csv.ParseError { reader_of(sheet).names.has("time") }
 
+// Without an id column, `with_history` counts every row, repeated or not. That's wrong for
+// overlapping exports whose ids are under another heading, so tell of this too.
+pub fn has_ids(sheet: Str) -> Bool fails csv.ParseError { reader_of(sheet).names.has("id") }
+
 fn requests_of(day: [Visit]) -> Day { day.map(visit => visit.request) }
 
 // Sorts one agent's visits into days.

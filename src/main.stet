@@ -30,6 +30,7 @@ Options is cli.Cli {
 }
 
 const no_times = "there's no time column, so the rows' order decides"
+const no_ids = "there's no id column, so any repeated rows count twice"
 
 data InputError { message: Text }
 
@@ -42,6 +43,7 @@ fn load_history(agents: [Agent], path: Path) -> List<Agent> {
   read_sheet(path, sheet => {
     RequestsSheet { history, date_count } = sheets.read_requests_sheet(agents, sheet)
     if not sheets.has_times(sheet) { warn(path, no_times) }
+    if not sheets.has_ids(sheet) { warn(path, no_ids) }
     if history.repeats > 0 {
       warn(path, "left out {history.repeats.with_noun("repeated row")}")
     }

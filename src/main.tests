@@ -38,9 +38,10 @@ test "the sample's delivery list, with and without its awards" with scenarios {
 
     """
   with_sample(() => {
-    expect run_command(sample_command) == CommandResult { stdout: sample_plan }
+    expect run_command(sample_command)
+      == CommandResult { stdout: sample_plan, stderr: no_ids_warning }
     expect run_command("{sample_command} --explain")
-      == CommandResult { stdout: sample_plan + awards }
+      == CommandResult { stdout: sample_plan + awards, stderr: no_ids_warning }
   })
 }
 
@@ -88,7 +89,7 @@ test "a list that nobody receives is reported as lost" with scenarios {
     command = start_command(sample_command)
     command.close_output()
     expect command.wait_for_exit(1s) == 3
-    expect command.stderr().starts_with("kiosk-cash: the output is incomplete: ")
+    expect command.stderr().starts_with(no_ids_warning + "kiosk-cash: the output is incomplete: ")
   })
 }
 
@@ -304,7 +305,8 @@ test "whatever their heading, times are used or the command says that they weren
   scenarios.run(main, autostart: false, () => {
     ran = run_with_times_under(heading)
     expect ran.exit_code == 0
-    expect ran.stderr == if ran.stdout.contains("1 delivered") { "" } else { no_times_warning }
+    warning = if ran.stdout.contains("1 delivered") { "" } else { no_times_warning }
+    expect ran.stderr == warning + no_ids_warning
   })
 }
 
@@ -345,7 +347,7 @@ test "the list shows the deposits that a delivery costs" with scenarios {
     """
   scenarios.run(main, autostart: false, () => {
     expect run_on(agents, requests, "--bundles 3 --bundle-value 10000 --explain")
-      == CommandResult { stdout: list }
+      == CommandResult { stdout: list, stderr: no_ids_warning }
   })
 }
 
@@ -372,7 +374,7 @@ test "a minimum that does harm is named, and one that saves a deposit isn't" wit
     """
   scenarios.run(main, autostart: false, () => {
     expect run_on(agents, requests, "--bundles 2 --bundle-value 1000")
-      == CommandResult { stdout: list }
+      == CommandResult { stdout: list, stderr: no_ids_warning }
   })
 }
 
@@ -395,7 +397,7 @@ test "kinds may have capitals, and hours one digit" with scenarios {
     """
   scenarios.run(main, autostart: false, () => {
     expect run_on(agents, requests, "--bundles 2 --bundle-value 1000")
-      == CommandResult { stdout: list }
+      == CommandResult { stdout: list, stderr: no_ids_warning }
   })
 }
 
@@ -520,7 +522,7 @@ test "--count-deposits takes the deposits that a bundle costs from its gain" wit
     """
   scenarios.run(main, autostart: false, () => {
     expect run_on(agents, requests, "--bundles 3 --bundle-value 1000 --count-deposits --explain")
-      == CommandResult { stdout: list }
+      == CommandResult { stdout: list, stderr: no_ids_warning }
   })
 }
 
@@ -554,10 +556,10 @@ test "--count-deposits still meets a harmful minimum, and sells no cash just for
         1  Cattle Yard        2                   1
 
     """
-  warning = short_history_warning("School Road", 1, 3)
+  warnings = no_ids_warning + short_history_warning("School Road", 1, 3)
   scenarios.run(main, autostart: false, () => {
     expect run_on(agents, requests, "--bundles 5 --bundle-value 1000 --count-deposits --explain")
-      == CommandResult { stdout: list, stderr: warning }
+      == CommandResult { stdout: list, stderr: warnings }
   })
 }
 
@@ -600,7 +602,7 @@ test "--collect buys each bundle where it now helps most" with scenarios {
     """
   scenarios.run(main, autostart: false, () => {
     expect run_on(agents, requests, "--bundles 3 --bundle-value 1000 --collect 3 --explain")
-      == CommandResult { stdout: list }
+      == CommandResult { stdout: list, stderr: no_ids_warning }
   })
 }
 
@@ -638,7 +640,8 @@ test "--collect passes over a minimum, a delivery and a till that's short of a b
              1  Cy           1                   1
 
     """
-  warnings = ["Hill Village", "Bo", "Cy"].map(name => short_history_warning(name, 1, 3)).join("")
+  warnings = no_ids_warning
+    + ["Hill Village", "Bo", "Cy"].map(name => short_history_warning(name, 1, 3)).join("")
   scenarios.run(main, autostart: false, () => {
     expect run_on(
       agents,
@@ -679,7 +682,8 @@ test "--collect takes the smallest lots first, and stops when none fits" with sc
              2  Bo           2                   2
 
     """
-  warnings = short_history_warning("Market Gate", 1, 3) + short_history_warning("Cy", 1, 3)
+  warnings =
+    no_ids_warning + short_history_warning("Market Gate", 1, 3) + short_history_warning("Cy", 1, 3)
   scenarios.run(main, autostart: false, () => {
     expect run_on(agents, requests, "--bundles 0 --bundle-value 1000 --collect 5 --explain")
       == CommandResult { stdout: list, stderr: warnings }
@@ -714,7 +718,7 @@ test "a collection has to lower both the total and the refused deposits" with sc
     """
   scenarios.run(main, autostart: false, () => {
     expect run_on(agents, requests, "--bundles 1 --bundle-value 1000 --collect 4")
-      == CommandResult { stdout: list }
+      == CommandResult { stdout: list, stderr: no_ids_warning }
   })
 }
 
@@ -744,7 +748,7 @@ test "--collect 0 counts deposits, and shows that nothing was collected" with sc
     """
   scenarios.run(main, autostart: false, () => {
     expect run_on(agents, requests, "--bundles 1 --bundle-value 1000 --collect 0 --explain")
-      == CommandResult { stdout: list }
+      == CommandResult { stdout: list, stderr: no_ids_warning }
   })
 }
 
@@ -794,7 +798,8 @@ test "--cash-limit may be reached exactly, and the spare bundle goes to the next
 
     """
   scenarios.run(main, autostart: false, () => {
-    expect run_on_busy_ada("--cash-limit 2500 --explain") == CommandResult { stdout: list }
+    expect run_on_busy_ada("--cash-limit 2500 --explain")
+      == CommandResult { stdout: list, stderr: no_ids_warning }
   })
 }
 
@@ -815,7 +820,8 @@ test "a bundle that would pass --cash-limit by a cent isn't delivered" with scen
 
     """
   scenarios.run(main, autostart: false, () => {
-    expect run_on_busy_ada("--cash-limit 2499.99 --explain") == CommandResult { stdout: list }
+    expect run_on_busy_ada("--cash-limit 2499.99 --explain")
+      == CommandResult { stdout: list, stderr: no_ids_warning }
   })
 }
 
@@ -831,7 +837,8 @@ test "--cash-limit 0 keeps everything back" with scenarios {
 
     """
   scenarios.run(main, autostart: false, () => {
-    expect run_on_busy_ada("--cash-limit 0") == CommandResult { stdout: list }
+    expect run_on_busy_ada("--cash-limit 0")
+      == CommandResult { stdout: list, stderr: no_ids_warning }
   })
 }
 
@@ -853,8 +860,9 @@ test "a --cash-limit that no delivery would pass changes nothing" with scenarios
     """
   scenarios.run(main, autostart: false, () => {
     expect run_on_busy_ada("--cash-limit 3500 --count-deposits --explain")
-      == CommandResult { stdout: list }
-    expect run_on_busy_ada("--count-deposits --explain") == CommandResult { stdout: list }
+      == CommandResult { stdout: list, stderr: no_ids_warning }
+    expect run_on_busy_ada("--count-deposits --explain")
+      == CommandResult { stdout: list, stderr: no_ids_warning }
   })
 }
 
@@ -885,7 +893,7 @@ test "a full till gets nothing, but a deposit may take one above --cash-limit" w
     """
   scenarios.run(main, autostart: false, () => {
     expect run_on(agents, requests, "--bundles 4 --bundle-value 1000 --cash-limit 3000 --explain")
-      == CommandResult { stdout: list }
+      == CommandResult { stdout: list, stderr: no_ids_warning }
   })
 }
 
@@ -917,7 +925,7 @@ test "all of a lot has to fit under --cash-limit, and a minimum takes up room" w
     """
   scenarios.run(main, autostart: false, () => {
     expect run_on(agents, requests, "--bundles 8 --bundle-value 1000 --cash-limit 3000 --explain")
-      == CommandResult { stdout: list }
+      == CommandResult { stdout: list, stderr: no_ids_warning }
   })
 }
 
@@ -958,7 +966,8 @@ test "--cash-limit neither causes a collection nor stops one" with scenarios {
              2  Di           1                   1
 
     """
-  warnings = ["Ada", "Bo", "Cy"].map(name => short_history_warning(name, 1, 4)).join("")
+  warnings =
+    no_ids_warning + ["Ada", "Bo", "Cy"].map(name => short_history_warning(name, 1, 4)).join("")
   scenarios.run(main, autostart: false, () => {
     expect run_on(
       agents,
@@ -1012,7 +1021,8 @@ test "a minimum is delivered above --cash-limit, with a warning" with scenarios 
     Hill Village's minimum takes their cash to 3,500.00, above the cash limit.
 
     """
-  warnings = no_requests_warning("Exact")
+  warnings = no_ids_warning
+    + no_requests_warning("Exact")
     + no_requests_warning("Unpaid")
     + overfilled_warning("Hill Village", "3,500.00")
   scenarios.run(main, autostart: false, () => {
@@ -1025,7 +1035,8 @@ test "a name can't add a line to a warning, or to the list's flags" with scenari
   scenarios.run(main, autostart: false, () => {
     options = "--bundles 1 --bundle-value 1 --cash-limit 0"
     ran = run_on("\"Ada\nBo\",0,1,1", "agent,date,time,kind,amount\n", options)
-    expect ran.stderr == no_requests_warning(`Ada\x0aBo`) + overfilled_warning(`Ada\x0aBo`, "1.00")
+    expect ran.stderr
+      == no_ids_warning + no_requests_warning(`Ada\x0aBo`) + overfilled_warning(`Ada\x0aBo`, "1.00")
     expect ran.stdout.lines().last()
       == "Ada\u{fffd}Bo's minimum takes their cash to 1.00, above the cash limit."
   })
@@ -1113,10 +1124,10 @@ test "an agent whom the export missed is warned of" with scenarios {
     Deposits refused in the replay: 0 before, 0 after.
 
     """
-  warning = sheet_warning("requests", "Bo has no requests")
+  warnings = no_ids_warning + sheet_warning("requests", "Bo has no requests")
   scenarios.run(main, autostart: false, () => {
     expect run_on(ada_and_bo, requests, one_bundle)
-      == CommandResult { stdout: list, stderr: warning }
+      == CommandResult { stdout: list, stderr: warnings }
   })
 }
 
@@ -1143,10 +1154,10 @@ test "a short history is warned of, and isn't scaled" with scenarios {
     Deposits refused in the replay: 0 before, 0 after.
 
     """
-  warning = sheet_warning("requests", "New has requests on only 2 of 5 dates")
+  warnings = no_ids_warning + sheet_warning("requests", "New has requests on only 2 of 5 dates")
   scenarios.run(main, autostart: false, () => {
     expect run_on("Old,0,9000,\nNew,0,9000,", requests, one_bundle)
-      == CommandResult { stdout: list, stderr: warning }
+      == CommandResult { stdout: list, stderr: warnings }
   })
 }
 
@@ -1190,7 +1201,7 @@ test "the list shows an uninsured till" with scenarios {
     Hill's minimum takes their cash to 70,000.00, above the cash limit.
 
     """
-  warnings = no_requests_warning("Hill") + overfilled_warning("Hill", "70,000.00")
+  warnings = no_ids_warning + no_requests_warning("Hill") + overfilled_warning("Hill", "70,000.00")
   scenarios.run(main, autostart: false, () => {
     expect run_on(agents, requests, "--bundles 2 --bundle-value 10000 --cash-limit 50000")
       == CommandResult { stdout: list, stderr: warnings }
@@ -1232,7 +1243,9 @@ test "uninsured tills come after those who would refuse more, and before the awa
 
     """
   options = "--bundles 6 --bundle-value 1000 --collect 2 --cash-limit 3000 --explain"
-  warnings = overfilled_warning("Hill", "3,500.00") + overfilled_warning("Ridge", "5,000.50")
+  warnings = no_ids_warning
+    + overfilled_warning("Hill", "3,500.00")
+    + overfilled_warning("Ridge", "5,000.50")
   scenarios.run(main, autostart: false, () => {
     expect run_on(agents, requests, options) == CommandResult { stdout: list, stderr: warnings }
   })
