@@ -1292,3 +1292,65 @@ test "whatever their heading, ids are used or the command says that they weren't
       == if counted_once { repeats_warning("1 repeated row") } else { no_ids_warning }
   })
 }
+
+test "ditto marks that swallow a request are warned of" with scenarios {
+  requests = """
+    agent,date,time,kind,amount,note
+    Ada,2027-01-04,09:00,withdrawal,500,
+    Bo,2027-01-04,09:00,withdrawal,500,"
+    Bo,2027-01-05,09:00,withdrawal,500,"
+    """
+  list = """
+    Agent  Bundles      Cash  Withdrawals refused  After  Deposits refused  After  Minimum
+    Ada          1  1,000.00                    1      0                 0      0
+    Bo           0      0.00                    1      1                 0      0
+
+    Bundles: 1 delivered, 0 kept back.
+    Withdrawals refused in the replay: 2 before, 1 after.
+    Deposits refused in the replay: 0 before, 0 after.
+
+    """
+  warnings =
+    sheet_warning("requests", "1 row has a cell of several lines, first on line 3") + no_ids_warning
+  scenarios.run(main, autostart: false, () => {
+    expect run_on(ada_and_bo, requests, one_bundle)
+      == CommandResult { stdout: list, stderr: warnings }
+  })
+}
+
+test "ditto marks that swallow a village are warned of, along with a real note" with scenarios {
+  agents = """
+    agent,cash,balance,minimum,note
+    Ada,0,9000,,"
+    Hill,0,9000,2,"
+    Bo,0,9000,,"by the bridge
+    open late"
+    """
+  requests = """
+    agent,date,time,kind,amount
+    Ada,2027-01-04,09:00,withdrawal,500
+    Bo,2027-01-04,09:00,withdrawal,500
+    """
+  list = """
+    Agent  Bundles      Cash  Withdrawals refused  After  Deposits refused  After  Minimum
+    Ada          1  1,000.00                    1      0                 0      0
+    Bo           1  1,000.00                    1      0                 0      0
+
+    Bundles: 2 delivered, 1 kept back.
+    Withdrawals refused in the replay: 2 before, 0 after.
+    Deposits refused in the replay: 0 before, 0 after.
+
+    """
+  command = "agents requests --bundles 3 --bundle-value 1000"
+  warning = sheet_warning("agents", "2 rows have a cell of several lines, first on line 2")
+  scenarios.run(main, autostart: false, () => {
+    write_file("agents", agents)
+    write_file("requests", requests)
+    expect run_command(command) == CommandResult { stdout: list, stderr: warning + no_ids_warning }
+
+    // If the lost village has requests, the warning is what explains the refusal.
+    write_file("requests", requests.replace("Bo", "Hill"))
+    refused = refusal("requests: agent: Hill isn't in the list of agents, on line 3")
+    expect run_command(command) == CommandResult { ..refused, stderr: warning + refused.stderr }
+  })
+}
