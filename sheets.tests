@@ -84,10 +84,10 @@ test "every request lands once, in its agent's day and in its place" (seed: u64)
     days: List.filled_by(rng.below(7), _ => random_day(edit rng)),
   })
 
-  listed = read_agents(agents_sheet(edit rng, agents))
+  listed = read_agents(agents_sheet(edit rng, agents).text)
   requests = requests_sheet(edit rng, agents)
-  expect with_history(listed, requests.sheet) == agents
-  expect read_history(listed, requests.sheet).repeats == requests.repeats
+  expect with_history(listed, requests.sheet.text) == agents
+  expect read_history(listed, requests.sheet.text).repeats == requests.repeats
 }
 
 test "a row isn't given to two agents who share a name" {

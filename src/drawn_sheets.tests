@@ -17,7 +17,24 @@ const times: List<Text> = [
   "21:05", "23:59:59.999",
 ]
 
-pub fn agents_sheet(edit rng: Rng, agents: [Agent]) -> Text {
+// The last is what's left between two ditto marks.
+const long_notes: List<Text> = [
+  "\n",
+  "by the bridge\nopen late",
+  "a\r\n\r\nb\r\n",
+  "\nHill,0,9000,2,",
+]
+
+// `multiline_rows` has the first line of each row that takes up more than one.
+pub data DrawnSheet { text: Text, multiline_rows: List<Int> = [] }
+
+fn DrawnSheet.add_row(edit self, cells: [Text], line_end: Str) {
+  row = cells.join(",")
+  if row.lines().size > 1 { @multiline_rows.push(@text.count("\n") + 1) }
+  @text.add(row + line_end)
+}
+
+pub fn agents_sheet(edit rng: Rng, agents: [Agent]) -> DrawnSheet {
   rows: List<List<Text>> = agents.map(agent => {
     minimum = if agent.minimum == 0 and rng.chance(0.5) { "" } else { "{agent.minimum}" }
     row: List<Text> = [agent.name, "{agent.cash}", "{agent.balance}", minimum]
@@ -29,7 +46,7 @@ pub fn agents_sheet(edit rng: Rng, agents: [Agent]) -> Text {
 
 data Row { agent: Text, date: Text, time: Text, request: Request, id: Text }
 
-pub data DrawnRequests { sheet: Text, has_ids: Bool, repeats: Int, date_count: Int }
+pub data DrawnRequests { sheet: DrawnSheet, has_ids: Bool, repeats: Int, date_count: Int }
 
 // The only order that's kept is that of rows with the same agent, date and time. An empty day has
 // no rows, so it won't be read back.
@@ -141,30 +158,35 @@ fn interleaved(edit rng: Rng, queues: [List<Row>]) -> List<Row> {
   rows
 }
 
-// Writes the columns that have headings in any order, with one more that should be ignored.
-fn sheet_of(edit rng: Rng, headings: [Text], rows: [List<Text>]) -> Text {
-  var columns = List.filled_by(headings.size + 1, column => column)
+// Writes the columns that have headings in any order, with two more that should be ignored. Those
+// may hold line breaks, even among the headings, and so may a blank row.
+fn sheet_of(edit rng: Rng, headings: [Text], rows: [List<Text>]) -> DrawnSheet {
+  var columns = List.filled_by(headings.size + 2, column => column)
   rng.shuffle(edit columns)
   line_end = if rng.chance(0.5) { "\n" } else { "\r\n" }
+  break_chance = [0.0, 0.03, 0.4][rng.below(3)]
 
-  var sheet: Text = if rng.chance(0.2) { "\u{feff}" } else { "" }
+  var sheet = DrawnSheet { text: if rng.chance(0.2) { "\u{feff}" } else { "" } }
   header = headings.map(heading => respelled(edit rng, heading))
   for row in [header] + rows {
-    cells = columns.map(column => {
-      cell(edit rng, if column < headings.size { row[column] } else { "note" })
-    })
-
-    sheet.add(cells.join(",") + line_end)
+    notes: List<Text> = [note(edit rng, break_chance), "other " + note(edit rng, break_chance)]
+    values = row[..headings.size] + notes
+    sheet.add_row(columns.map(column => cell(edit rng, values[column])), line_end)
     if rng.chance(0.05) {
-      sheet.add(",".repeat(headings.size * rng.below(2)) + line_end)
+      blanks = columns.map(_ => cell(edit rng, if rng.chance(break_chance) { "\n" } else { "" }))
+      sheet.add_row(blanks[..blanks.size * rng.below(2)], line_end)
     }
   }
 
   sheet
 }
 
+fn note(edit rng: Rng, break_chance: F64) -> Text {
+  if rng.chance(break_chance) { long_notes[rng.below(long_notes.size)] } else { "note" }
+}
+
 fn cell(edit rng: Rng, text: Str) -> Text {
   padded = if rng.chance(0.1) { " {text} " } else { "{text}" }
-  needs_quotes = text.has(',') or text.has('"')
+  needs_quotes = text.has(',') or text.has('"') or text.has('\n')
   if needs_quotes or rng.chance(0.1) { "\"" + padded.replace("\"", "\"\"") + "\"" } else { padded }
 }

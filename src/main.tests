@@ -1,7 +1,7 @@
 // These tests run the real main on a simulated machine.
 import random
 import server/scenarios { CommandResult, run_command, start_command, write_file }
-import ./drawn_sheets { DrawnRequests, agents_sheet, names, requests_sheet }
+import ./drawn_sheets { DrawnRequests, DrawnSheet, agents_sheet, names, requests_sheet }
 import ./model {
   ModelAgent, ModelAward, ModelPlan, model_bundle, model_plan, model_trip, random_agent,
   random_agent_or_town, random_unit,
@@ -166,9 +166,16 @@ fn expected_lots(heading: Str, awards: [ModelAward], model: ModelPlan) -> Text {
   text
 }
 
+fn expected_multiline(file: Str, sheet: DrawnSheet) -> Text {
+  first = sheet.multiline_rows.first() else return ""
+  count = sheet.multiline_rows.size
+  rows = if count == 1 { "row has" } else { "rows have" }
+  sheet_warning(file, "{count} {rows} a cell of several lines, first on line {first}")
+}
+
 fn expected_warnings(agents: [Agent], requests: DrawnRequests) -> Text {
-  var warnings = ""
-  if not requests.sheet.lower_ascii().contains("time") { warnings.add(no_times_warning) }
+  var warnings = expected_multiline("requests", requests.sheet)
+  if not requests.sheet.text.lower_ascii().contains("time") { warnings.add(no_times_warning) }
   if not requests.has_ids { warnings.add(no_ids_warning) }
   if requests.repeats > 0 {
     warnings.add(repeats_warning(requests.repeats.with_noun("repeated row")))
@@ -195,10 +202,11 @@ test "drawn sheets print the model's list and awards" (seed: u64) with scenarios
   bundle_value = money_text(model_bundle * unit).replace(",", "")
 
   scenarios.run(main, autostart: false, () => {
-    write_file("agents", agents_sheet(edit rng, agents))
+    listed = agents_sheet(edit rng, agents)
+    write_file("agents", listed.text)
     requests = requests_sheet(edit rng, agents)
-    write_file("requests", requests.sheet)
-    warning = expected_warnings(agents, requests)
+    write_file("requests", requests.sheet.text)
+    warning = expected_multiline("agents", listed) + expected_warnings(agents, requests)
 
     // The first van often can't cover the minimums, and the second often has bundles to spare.
     for loaded in [rng.below(5), rng.between(5, 25)] {
@@ -227,8 +235,8 @@ test "drawn sheets print the model's collections" (seed: u64) with scenarios {
   command = "agents requests --bundles {loaded} --bundle-value {bundle_value}"
 
   scenarios.run(main, autostart: false, () => {
-    write_file("agents", agents_sheet(edit rng, agents))
-    write_file("requests", requests_sheet(edit rng, agents).sheet)
+    write_file("agents", agents_sheet(edit rng, agents).text)
+    write_file("requests", requests_sheet(edit rng, agents).sheet.text)
     for allowed in [rng.below(3), rng.between(3, 20)] {
       model = model_trip(drawn, loaded, allowed)
       list = expected_list(model, loaded, unit, allowed)
@@ -1076,8 +1084,8 @@ test "drawn sheets print the model's list and warnings under a cash limit" (seed
   cash_limit = " --cash-limit " + money_text(limit * unit).replace(",", "")
 
   scenarios.run(main, autostart: false, () => {
-    write_file("agents", agents_sheet(edit rng, agents))
-    write_file("requests", requests_sheet(edit rng, agents).sheet)
+    write_file("agents", agents_sheet(edit rng, agents).text)
+    write_file("requests", requests_sheet(edit rng, agents).sheet.text)
     sheet_warnings = run_command(command).stderr
     for (option, count_deposits) in [("", false), (" --count-deposits", true)] {
       model = model_plan(drawn, loaded, count_deposits, limit)
