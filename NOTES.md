@@ -70,6 +70,10 @@ None.
   are refused. The message gives the id, the request's first line and the first line that differs.
 - A history is short by the dates on which the sheet has any request, and not by the calendar. An
   agent with no requests gets just the one warning. Both warnings name the file of requests.
+- Any row can count as having a cell of several lines: the headings, a repeat or a blank row too. A
+  line ends in LF or CR LF, as it does for line numbers, so a lone CR in a cell doesn't count.
+- A sheet that's refused gets no warnings. The agents' sheet still gets its own if the requests are
+  refused, since a village that was swallowed may be the cause.
 - The count of repeats on standard error is of the rows left out, so three copies are two repeats.
 - Extra zeros after an amount's point are allowed, except that exactly three places are refused,
   since `10.000` may mean ten thousand. `1,500` is refused, since its comma may be a decimal mark.

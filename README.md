@@ -100,6 +100,12 @@ the sheet is refused, with the id and both lines.
 Ids are read only under the heading `id`. A sheet with no such column, like the sample, gets the
 warning `there's no id column, so any repeated rows count twice`.
 
+A quoted cell may run over several lines, but a sheet that has any gets a warning, such as
+`2 rows have a cell of several lines, first on line 3`. **Look at those rows.** A lone `"` typed as a
+ditto mark opens a cell that runs on to the next one, and the rows in between become part of it. That
+loses a request, or a village and its minimum. Write the note out in place of the marks. If the cell
+is a real note, nothing is lost.
+
 Two faults in a sheet can't be seen, and may change the plan with no warning:
 - Repeats whose ids are blank count twice.
 - A file that's cut off within its last cell can read as whole, as when `1500` becomes `15`.

@@ -33,11 +33,17 @@ pub data History {
   repeats: Int,  // rows that were left out, because an earlier one had their agent, date and id
 }
 
+pub data AgentsSheet {
+  agents: List<Agent>,
+  multiline_rows: List<Int>,  // the first line of each row that has a cell of several lines
+}
+
 // This is kept apart from `History`, since a new field there would break a caller's pattern that
 // lists them all.
 pub data RequestsSheet {
   history: History,
-  date_count: Size,  // how many different dates the sheet has, over all its agents
+  date_count: Size,           // how many different dates the sheet has, over all its agents
+  multiline_rows: List<Int>,  // as in `AgentsSheet`
 }
 
 pub type IdError = ledger.IdError
@@ -56,8 +62,14 @@ pub NameError is Shown {
 
 // Returns the agents in the sheet's order, with no past days.
 pub fn read_agents(sheet: Str) -> List<Agent> fails NameError | csv.ParseError | csv.RecordError {
+  read_agents_sheet(sheet).agents
+}
+
+// Does the same, and adds what's needed to judge whether the sheet is complete.
+pub fn read_agents_sheet(sheet: Str) -> AgentsSheet
+    fails NameError | csv.ParseError | csv.RecordError {
   var agents = List<Agent>(), names = Set<Text>()
-  each_row<AgentRow>(sheet, (row, reader) => {
+  multiline_rows = each_row<AgentRow>(sheet, (row, reader) => {
     line = reader.line
     name = row.agent
     if not names.add(unicode.name_key(name)) { fail NameError { line, name, problem: :repeated } }
@@ -69,7 +81,7 @@ pub fn read_agents(sheet: Str) -> List<Agent> fails NameError | csv.ParseError |
     })
   })
 
-  agents
+  AgentsSheet { agents, multiline_rows }
 }
 
 // Returns the agents with the sheet's requests as their past days, in place of any that they had.
@@ -93,7 +105,7 @@ pub fn read_requests_sheet(agents: [Agent], sheet: Str) -> RequestsSheet
   }
 
   var ledgers = List.filled(agents.size, Ledger.new()), repeats = 0
-  each_row<RequestRow>(sheet, (row, reader) => {
+  multiline_rows = each_row<RequestRow>(sheet, (row, reader) => {
     line = reader.line
     matches = positions.get(unicode.name_key(row.agent))
       else fail NameError { line, name: row.agent, problem: :unknown }
@@ -113,7 +125,8 @@ pub fn read_requests_sheet(agents: [Agent], sheet: Str) -> RequestsSheet
     with_days.push(Agent { ..agent, days: days.map(requests_of) })
   }
 
-  RequestsSheet { history: History { agents: with_days, repeats }, date_count: dates.size }
+  history = History { agents: with_days, repeats }
+  RequestsSheet { history, date_count: dates.size, multiline_rows }
 }
 
 // Without a time column, `with_history` goes by the rows' order. That's wrong for a sheet whose
@@ -186,8 +199,9 @@ proof fn days_are_in_order(visits: [Visit]) {
   }
 }
 
-// Passes each row, and the reader that is on it, to `handle`.
-fn each_row<Row: csv.Csv + Owned, E>(sheet: Str, handle: fn(Row, csv.Reader) fails E) {
+// Passes each row, and the reader that is on it, to `handle`. Returns the first line of each row
+// that has a cell of several lines, since two ditto marks make one cell of the rows between them.
+fn each_row<Row: csv.Csv + Owned, E>(sheet: Str, handle: fn(Row, csv.Reader) fails E) -> List<Int> {
   options = csv.RecordOptions { allow_missing: ["time"], trim_cells: true }
   var reader = reader_of(sheet)
 
@@ -198,11 +212,20 @@ fn each_row<Row: csv.Csv + Owned, E>(sheet: Str, handle: fn(Row, csv.Reader) fai
     }
   }
 
+  // This reads the headings afresh, as `reader_of` trims a line break from either end of one.
+  var multiline_rows = List<Int>()
+  if is_multiline(csv.named_reader(sheet, ',').names) { multiline_rows.push(reader.line) }
+
   while reader.next() {
+    if is_multiline(reader.row) { multiline_rows.push(reader.line) }
     if reader.row.all(cell => cell.is_blank()) { continue }
     handle(reader.decode<Row>(options), reader)
   }
+
+  multiline_rows
 }
+
+fn is_multiline(row: [Text]) -> Bool { row.any(cell => cell.has('\n')) }
 
 fn reader_of(sheet: Str) -> csv.Reader {
   var reader = csv.named_reader(sheet, ',')

@@ -197,3 +197,15 @@ test "ids work without a time column, under a heading in any case" {
     """
   expect histories(sheet) == [[], [day([2, -1])]]
 }
+
+fn multiline_requests(sheet: Str) -> List<Int> {
+  read_requests_sheet([Agent { name: "Bo", cash: 0, balance: 0 }], sheet).multiline_rows
+}
+
+// The drawn sheets have line breaks only in the columns that are ignored.
+test "a line break is noticed in a column that's read, and in its heading" {
+  row = "Bo,2027-01-04,09:00,deposit,1,T1\n"
+  expect multiline_requests(id_header + row + row.replace("T1", "\"T1\n\"")) == [3]
+  expect multiline_requests(id_header + row.replace("Bo", "\"\nBo\"")) == [2]
+  expect multiline_requests("\n" + id_header.replace("id", "\"id\n\"") + row) == [2]
+}

@@ -5,7 +5,7 @@ import io
 import system
 import ../kiosk_cash { Agent, Amount, Plan, Van }
 import ../report
-import ../sheets { RequestsSheet }
+import ../sheets { AgentsSheet, RequestsSheet }
 import ./written { WrittenAmount }
 
 type WrittenBundle = WrittenAmount where it.value >= 0.01, "must be at least 0.01"
@@ -35,13 +35,22 @@ const no_ids = "there's no id column, so any repeated rows count twice"
 data InputError { message: Text }
 
 fn load(options: Options) -> List<Agent> {
-  agents = read_sheet(options.agents.path(), sheet => sheets.read_agents(sheet))
-  load_history(agents, options.requests.path())
+  load_history(load_agents(options.agents.path()), options.requests.path())
+}
+
+fn load_agents(path: Path) -> List<Agent> {
+  read_sheet(path, sheet => {
+    AgentsSheet { agents, multiline_rows } = sheets.read_agents_sheet(sheet)
+    warn_of_multiline_rows(path, multiline_rows)
+    agents
+  })
 }
 
 fn load_history(agents: [Agent], path: Path) -> List<Agent> {
   read_sheet(path, sheet => {
-    RequestsSheet { history, date_count } = sheets.read_requests_sheet(agents, sheet)
+    RequestsSheet { history, date_count, multiline_rows } =
+      sheets.read_requests_sheet(agents, sheet)
+    warn_of_multiline_rows(path, multiline_rows)
     if not sheets.has_times(sheet) { warn(path, no_times) }
     if not sheets.has_ids(sheet) { warn(path, no_ids) }
     if history.repeats > 0 {
@@ -61,6 +70,12 @@ fn thin_history(agent: Agent, date_count: Size) -> Text? {
   if agent.days.is_empty() { return "{agent.name} has no requests" }
   if agent.days.size * 2 >= date_count { return none }
   "{agent.name} has requests on only {agent.days.size} of {date_count} dates"
+}
+
+fn warn_of_multiline_rows(path: Path, first_lines: [Int]) {
+  line = first_lines.first() else return
+  rows_have = first_lines.size.with_noun("row has", "rows have")
+  warn(path, "{rows_have} a cell of several lines, first on line {line}")
 }
 
 fn warn(path: Path, message: Str) {

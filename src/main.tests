@@ -1044,7 +1044,10 @@ test "a name can't add a line to a warning, or to the list's flags" with scenari
     options = "--bundles 1 --bundle-value 1 --cash-limit 0"
     ran = run_on("\"Ada\nBo\",0,1,1", "agent,date,time,kind,amount\n", options)
     expect ran.stderr
-      == no_ids_warning + no_requests_warning(`Ada\x0aBo`) + overfilled_warning(`Ada\x0aBo`, "1.00")
+      == sheet_warning("agents", "1 row has a cell of several lines, first on line 2")
+        + no_ids_warning
+        + no_requests_warning(`Ada\x0aBo`)
+        + overfilled_warning(`Ada\x0aBo`, "1.00")
     expect ran.stdout.lines().last()
       == "Ada\u{fffd}Bo's minimum takes their cash to 1.00, above the cash limit."
   })
