@@ -1365,3 +1365,27 @@ test "ditto marks that swallow a village are warned of, along with a real note" 
     expect run_command(command) == CommandResult { ..refused, stderr: warning + refused.stderr }
   })
 }
+
+test "an invisible space in an id doesn't double a request" with scenarios {
+  requests = """
+    agent,date,time,kind,amount,id
+    Ada,2027-01-04,09:00,withdrawal,500,00122
+    Bo,2027-01-04,09:00,withdrawal,500,00123
+    Bo,2027-01-04,09:00,withdrawal,500,00123\u{200b}
+    Bo,2027-01-04,09:00,withdrawal,500,\u{feff} 00123
+    """
+  list = """
+    Agent  Bundles      Cash  Withdrawals refused  After  Deposits refused  After  Minimum
+    Ada          1  1,000.00                    1      0                 0      0
+    Bo           0      0.00                    1      1                 0      0
+
+    Bundles: 1 delivered, 0 kept back.
+    Withdrawals refused in the replay: 2 before, 1 after.
+    Deposits refused in the replay: 0 before, 0 after.
+
+    """
+  scenarios.run(main, autostart: false, () => {
+    expect run_on(ada_and_bo, requests, one_bundle)
+      == CommandResult { stdout: list, stderr: repeats_warning("2 repeated rows") }
+  })
+}
