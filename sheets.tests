@@ -168,6 +168,11 @@ test "ids that aren't exactly the same, or are blank, are different requests" {
     ("7", "007"),
     ("7", "7.0"),
     ("T 1", "T1"),
+    ("123", "\u{feff}00123"),
+    ("T\u{200b}1", "T1"),
+    ("T1\u{200d}", "T1"),
+    ("\u{2060}T1", "T1"),
+    ("\u{200b} \u{feff}", "\u{200b} \u{feff}"),
     ("", ""),
     (" ", " "),
     ("\u{a0}", "\u{a0}"),
@@ -178,12 +183,13 @@ test "ids that aren't exactly the same, or are blank, are different requests" {
 
 test "a row that disagrees with its id's first row is refused, with both lines" {
   changed = each("09:00:00.001,deposit,1", "09:00,withdrawal,1", "09:00,deposit,1.01")
+  space = each(" ", "\u{200b}", "\u{feff}")
   rows = """
     Ada,2027-01-04,08:00,deposit,5,T1
     Bo,2027-01-04,09:00,deposit,1,T1
 
     Bo,2027-01-04,09:00,deposit,1,T1
-    Bo,2027-01-04,{changed}, T1
+    Bo,2027-01-04,{changed},{space}T1
     """
   expect histories(id_header + rows) fails IdError { id: "T1", first_line: 3, line: 6 }
 }
@@ -202,7 +208,6 @@ fn multiline_requests(sheet: Str) -> List<Int> {
   read_requests_sheet([Agent { name: "Bo", cash: 0, balance: 0 }], sheet).multiline_rows
 }
 
-// The drawn sheets have line breaks only in the columns that are ignored.
 test "a line break is noticed in a column that's read, and in its heading" {
   row = "Bo,2027-01-04,09:00,deposit,1,T1\n"
   expect multiline_requests(id_header + row + row.replace("T1", "\"T1\n\"")) == [3]

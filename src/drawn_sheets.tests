@@ -115,8 +115,24 @@ fn request_cells(edit rng: Rng, row: Row) -> List<Text> {
     kind,
     if rng.chance(0.5) { amount.without_trailing_zeros() } else { amount },
     if rng.chance(0.5) { row.time.trim_prefix("0") } else { row.time },
-    row.id,
+    some_spaces(edit rng) + row.id + some_spaces(edit rng),
   ]
+}
+
+const id_spaces: List<Text> = [
+  " ",
+  "\t",
+  "\n",
+  "\u{a0}",
+  "\u{2009}",
+  "\u{3000}",
+  "\u{200b}",
+  "\u{feff}",
+]
+
+fn some_spaces(edit rng: Rng) -> Text {
+  count = if rng.chance(0.3) { rng.between(1, 4) } else { 0 }
+  List.filled_by(count, _ => id_spaces[rng.below(id_spaces.size)]).join("")
 }
 
 fn in_any_case(edit rng: Rng, word: Str) -> Text {
