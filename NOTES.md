@@ -65,7 +65,9 @@ None.
   that share an id agree on the time if they're within the same one.
 - An hour may have one digit, on a clock of 24 hours. That includes the midnight that a spreadsheet
   may put after a date, as in `2027-01-04 0:00:00`.
-- Ids are compared exactly, once spaces of any kind around them are trimmed.
+- Ids are compared exactly, once the spaces around them are trimmed. Those are Unicode's white space,
+  U+200B and U+FEFF. Other invisible characters stay, though an id that then has only spaces, U+200C,
+  U+200D and U+2060 is blank. Names and headings keep their zero-width spaces.
 - Rows that share an agent, a date and an id, but differ in the value of their time, kind or amount,
   are refused. The message gives the id, the request's first line and the first line that differs.
 - A history is short by the dates on which the sheet has any request, and not by the calendar. An

@@ -94,8 +94,9 @@ of the sheet's dates (`New has requests on only 2 of 5 dates`).
 
 Exports may overlap if they have ids. Rows with the same agent, date and id are one request, which
 keeps the first row's place, and standard error says how many rows were left out. Ids are compared
-exactly, case included, without the spaces around them. If such rows differ in time, kind or amount,
-the sheet is refused, with the id and both lines.
+exactly, case and leading zeros included, without the spaces around them. The invisible U+200B and
+U+FEFF count as spaces. If such rows differ in time, kind or amount, the sheet is refused, with the id
+and both lines.
 
 Ids are read only under the heading `id`. A sheet with no such column, like the sample, gets the
 warning `there's no id column, so any repeated rows count twice`.

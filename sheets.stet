@@ -114,7 +114,7 @@ pub fn read_requests_sheet(agents: [Agent], sheet: Str) -> RequestsSheet
     visit = Visit { date: row.date.value, time: row.time.value, request }
 
     // The id isn't a field of the row, since decoding a column that's missing is slow.
-    id = unicode.trim(reader.get("id") else "")
+    id = unicode.trim_where(reader.get("id") else "", is_id_space)
     if not ledgers[position].add(Entry { visit, id }, line) { repeats += 1 }
   })
 
@@ -136,6 +136,9 @@ pub fn has_times(sheet: Str) -> Bool fails csv.ParseError { reader_of(sheet).nam
 // Without an id column, `with_history` counts every row, repeated or not. That's wrong for
 // overlapping exports whose ids are under another heading, so tell of this too.
 pub fn has_ids(sheet: Str) -> Bool fails csv.ParseError { reader_of(sheet).names.has("id") }
+
+// Unicode doesn't count its two zero-width spaces as white space.
+fn is_id_space(c: Char) -> Bool { c.is_space() or c is '\u{200b}' | '\u{feff}' }
 
 fn requests_of(day: [Visit]) -> Day { day.map(visit => visit.request) }
 
