@@ -33,7 +33,8 @@ two counts together would rise gets a line below the totals, such as
 `Ada would refuse more customers in all: 1 before, 3 after.`
 
 Add `--explain` to list the awards in order. Bad input exits with 2. Lost output exits with 3, as
-when the disk is full or a pipe is closed early.
+when the disk is full or a pipe is closed early. Warnings go to standard error, and leave the exit
+code at 0.
 
 ### Serving depositors too
 
@@ -153,13 +154,17 @@ of a minimum that passes it. `kiosk_cash.overfilled_tills(agents, plan, 50_000)`
 as the command, and `read_history` also says how many were repeats. `kiosk_cash/report` writes a
 plan as text, or a trip with `trip_list` and `trip_explanation`. Only the command touches files.
 
+The library prints no warnings, but gives the facts for them. `read_agents_sheet` and
+`read_requests_sheet` list the rows that have cells of several lines, and the second also counts the
+sheet's dates. `has_times` and `has_ids` say whether those columns are there.
+
 ## What's proved
 
-These rules are proved of the library's `plan` and `plan_trip`. Reading the sheets and the options,
-and printing the list, are only tested, apart from two steps that are named below.
+These rules are proved of the library's `plan`, `plan_trip` and `overfilled_tills`. Reading the sheets
+and the options, and printing the list, are only tested, apart from two steps that are named below.
 
-Both functions return for any agents and any van, given enough time and memory. The only panic that
-the proof allows needs 2^63 refusals by one agent.
+`plan` and `plan_trip` return for any agents and any van, given enough time and memory. The only panic
+that the proof allows needs 2^63 refusals by one agent.
 
 In every plan, whether or not it counts deposits or has a cash limit:
 - The bundles delivered and kept back add up to the bundles loaded.
@@ -180,6 +185,9 @@ In every plan, whether or not it counts deposits or has a cash limit:
   or the balance covers. The top-up is taken from the balance.
 
 A cash limit leaves the plan exactly the same if no delivery would have taken a till above it.
+
+`overfilled_tills` finds exactly the agents who get a delivery and end above the cash limit, once each,
+in their order, and with the cash that they then hold. Putting them in the list is only tested.
 
 In every trip:
 - The deliveries, the awards and the bundles kept back are exactly those of a plan that counts
@@ -206,16 +214,20 @@ refusals. The ranges of amounts are checked at run time, where they come in.
 
 - **Reading the sheets:** the CSV, its spellings, trimming ids, matching each row to its agent,
   counting the repeats, and handing the sorted days to the planner. Drawn histories are written out
-  with their rows and columns scrambled, in mixed spellings and with rows repeated, and have to
-  read back the same. Drawn amounts in five regional styles have to be read as meant or refused. A
-  row has to be refused unless exactly one agent has its name. Other bad sheets are tried by fixed
-  examples, as are the warning that there are no times and the lines given for an id's clash.
+  with their rows and columns scrambled, in mixed spellings, with rows repeated and with visible and
+  invisible spaces around ids, and have to read back the same. Drawn amounts in five regional styles
+  have to be read as meant or refused. A row has to be refused unless exactly one agent has its name.
+  Other bad sheets are tried by fixed examples, as are the lines given for an id's clash.
 - **The printed list, awards and collections.** On drawn sheets, with each option and with none,
   the command has to print every name and figure that a slow, separate model gives, and who would
   refuse more customers in all, whatever rows are repeated. The library's plans and trips are
   compared with that model too. The columns' padding is tried by fixed examples.
-- **The warning that a minimum passes the cash limit,** against the same model. Drawn trips also have
-  to be the same, collections included, under a limit that no delivery would pass.
+- **The list's line and the warning when a minimum passes the cash limit,** against the same model.
+  Drawn trips also have to be the same, collections included, under a limit that no delivery would
+  pass.
+- **The warnings about the sheets.** On drawn sheets, standard error has to hold exactly those that
+  are due: missing and short histories, no times, no ids, repeats and cells of several lines. Under
+  150 headings each, times and ids have to be either used or warned of.
 - **The command line and exit codes,** by fixed examples. Lost output is tried on the built program,
   with a full disk, no standard output, and a reader that stops partway.
 - **Use from another project:** a script adds the package to a new one, plans the sample there,

@@ -65,3 +65,27 @@ fn main() {
 END
 stet run src/main.stet > figures
 echo "1 2 0" | diff - figures
+
+# A caller may still list every field of a history, and can find what the command warns of.
+cat > src/main.stet <<'END'
+import distributor/kiosk_cash { Van }
+import distributor/kiosk_cash/report
+import distributor/kiosk_cash/sheets { History }
+
+fn main() {
+  listed = sheets.read_agents_sheet("agent,cash,balance,minimum,note\nHill,5,9,1,\"a\nb\"")
+  requests = "agent,date,kind,amount\nHill,2027-01-04,deposit,1"
+  History { agents, repeats } = sheets.read_history(listed.agents, requests)
+  date_count = sheets.read_requests_sheet(agents, requests).date_count
+  Console.print("{listed.multiline_rows} {repeats} {date_count} {sheets.has_ids(requests)}")
+
+  plan = kiosk_cash.plan(agents, Van { bundles: 1, bundle_value: 2 }, cash_limit: 6)
+  tills = kiosk_cash.overfilled_tills(agents, plan, 6)
+  Console.print(report.overfilled_notes(plan, tills).trim_end())
+}
+END
+stet run src/main.stet > figures
+diff - figures <<END
+[2] 0 1 false
+Hill's minimum takes their cash to 7.00, above the cash limit.
+END
