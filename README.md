@@ -7,7 +7,7 @@ limit on the cash in a till. It's a library in Stet, with a small command.
 
 An agent buys cash with their electronic balance, so a top-up leaves less for taking deposits. Each
 past day is replayed from the present cash and balance, with the top-up, one customer at a time. If
-no single bundle helps anyone, two or more may go together. [NOTES.md](NOTES.md) has those decisions.
+no single bundle helps anyone, two or more may go together. [NOTES.md](NOTES.md) has the finer rules.
 
 ## The command
 
@@ -116,7 +116,8 @@ Two faults in a sheet can't be seen, and may change the plan with no warning:
 
 A month for 2,000 agents (4.8 million requests) and 20,000 bundles takes about 4 seconds and 880 MB.
 With an id on every row, it takes a second or two more, and 1.8 GB.
-Time grows with the number of agents times the number of bundles. An agent with a refusal that no lot
+Time grows with the number of agents times the number of bundles, so a bundle value of 1, to get
+exact amounts, may take far longer. An agent with a refusal that no lot
 prevents also costs a replay for each bundle that they could buy or hand over, apart from runs of
 bundles that change nothing. With `--collect 1000000`, the same month takes 3 to 5 seconds if agents
 hold tens of bundles, and 6 to 8 if they hold hundreds or thousands.
