@@ -1,33 +1,32 @@
 // These tests run the real main on a simulated machine.
 import random
 import server/scenarios { CommandResult, run_command, start_command, write_file }
+import ./command_tests/running {
+  ada_and_bo, expect_bad_option, no_ids_warning, no_requests_warning, no_times_warning, one_bundle,
+  overfilled_warning, refusal, repeats_warning, run_on, run_on_sheets, sheet_warning,
+  short_history_warning, success,
+}
 import ./drawn_sheets { DrawnRequests, DrawnSheet, agents_sheet, names, requests_sheet }
 import ./model {
   ModelAgent, ModelAward, ModelPlan, model_bundle, model_plan, model_trip, random_agent,
   random_agent_or_town, random_unit,
 }
 
+with scenarios
+
 const sample_agents: Str = embed "../sample/agents.csv"
 const sample_requests: Str = embed "../sample/requests.csv"
 const sample_plan: Str = embed "../sample/plan.txt"  // worked out by hand
-const sample_command = "agents requests --bundles 7 --bundle-value 10000"
+const sample_van = "--bundles 7 --bundle-value 10000"
 
-const no_times_warning =
-  "kiosk-cash: requests: warning: there's no time column, so the rows' order decides\n"
+// This is here because `main` is private.
+pub fn on_machine(scene: fn()) { scenarios.run(main, autostart: false, scene) }
 
-const no_ids_warning =
-  "kiosk-cash: requests: warning: there's no id column, so any repeated rows count twice\n"
-
-fn with_sample(scene: fn()) {
-  files = [("agents", sample_agents), ("requests", sample_requests)]
-  scenarios.run(main, autostart: false, files: files.map(x => (x.0, x.1.bytes)), scene)
+fn run_on_sample(options: Str) -> CommandResult {
+  run_on_sheets(sample_agents, sample_requests, options)
 }
 
-fn refusal(message: Str) -> CommandResult {
-  CommandResult { exit_code: 2, stderr: "kiosk-cash: {message}\n" }
-}
-
-test "the sample's delivery list, with and without its awards" with scenarios {
+test "the sample's delivery list, with and without its awards" {
   awards = """
 
     Award  Agent        Bundles  Refusals prevented
@@ -37,29 +36,24 @@ test "the sample's delivery list, with and without its awards" with scenarios {
         4  Cattle Yard        2                   1
 
     """
-  with_sample(() => {
-    expect run_command(sample_command)
-      == CommandResult { stdout: sample_plan, stderr: no_ids_warning }
-    expect run_command("{sample_command} --explain")
-      == CommandResult { stdout: sample_plan + awards, stderr: no_ids_warning }
-  })
+  expect run_on_sample(sample_van) == success(sample_plan, no_ids_warning)
+  expect run_on_sample("{sample_van} --explain") == success(sample_plan + awards, no_ids_warning)
 }
 
-test "a bad or missing sheet is named, and no list is printed" with scenarios {
-  with_sample(() => {
+test "a bad or missing sheet is named, and no list is printed" {
+  on_machine(() => {
+    write_file("agents", sample_agents)
     expect run_command("agents lost --bundles 1 --bundle-value 1")
       == refusal("lost: no such file or folder")
-
-    write_file("agents", sample_agents.replace("Cattle", "Goat"))
-    expect run_command(sample_command)
-      == refusal("requests: agent: Cattle Yard isn't in the list of agents, on line 15")
-
-    write_file("agents", sample_requests)
-    expect run_command(sample_command) == refusal("agents: cash: is missing, on line 1")
   })
+
+  expect run_on_sheets(sample_agents.replace("Cattle", "Goat"), sample_requests, sample_van)
+    == refusal("requests: agent: Cattle Yard isn't in the list of agents, on line 15")
+  expect run_on_sheets(sample_requests, sample_requests, sample_van)
+    == refusal("agents: cash: is missing, on line 1")
 }
 
-test "an impossible van is refused" with scenarios {
+test "an impossible van is refused" {
   (van, culprit) = each(
     ("--bundles -1 --bundle-value 1", "--bundles"),
     ("--bundles 1 --bundle-value 0", "--bundle-value"),
@@ -68,25 +62,21 @@ test "an impossible van is refused" with scenarios {
     ("--bundles 1 --bundle-value 1,500", "no marks between thousands"),
   )
 
-  with_sample(() => {
-    ran = run_command("agents requests {van}")
-    expect ran.exit_code == 2 and ran.stdout == ""
-    expect ran.stderr.lines()[0].contains(culprit)
-  })
+  expect_bad_option(run_on_sample(van), culprit)
 }
 
-test "ten thousand, written as 10.000, isn't taken for ten" with scenarios {
-  with_sample(() => {
-    expect run_command("{sample_command.replace("10000", "10.000")}").exit_code == 2
+test "ten thousand, written as 10.000, isn't taken for ten" {
+  expect run_on_sample(sample_van.replace("10000", "10.000")).exit_code == 2
 
-    write_file("requests", sample_requests.replace("withdrawal,18000", "withdrawal,18.000"))
-    expect run_command(sample_command).exit_code == 2
-  })
+  requests = sample_requests.replace("withdrawal,18000", "withdrawal,18.000")
+  expect run_on_sheets(sample_agents, requests, sample_van).exit_code == 2
 }
 
-test "a list that nobody receives is reported as lost" with scenarios {
-  with_sample(() => {
-    command = start_command(sample_command)
+test "a list that nobody receives is reported as lost" {
+  on_machine(() => {
+    write_file("agents", sample_agents)
+    write_file("requests", sample_requests)
+    command = start_command("agents requests {sample_van}")
     command.close_output()
     expect command.wait_for_exit(1s) == 3
     expect command.stderr().starts_with(no_ids_warning + "kiosk-cash: the output is incomplete: ")
@@ -194,14 +184,14 @@ fn expected_warnings(agents: [Agent], requests: DrawnRequests) -> Text {
   warnings
 }
 
-test "drawn sheets print the model's list and awards" (seed: u64) with scenarios {
+test "drawn sheets print the model's list and awards" (seed: u64) {
   var rng = random.new(seed)
   drawn = rng.sample(names, rng.between(0, names.size)).map(name => random_agent(edit rng, name))
   unit = random_unit(edit rng)
   agents = drawn.map(agent => agent.as_agent(unit))
   bundle_value = money_text(model_bundle * unit).replace(",", "")
 
-  scenarios.run(main, autostart: false, () => {
+  on_machine(() => {
     listed = agents_sheet(edit rng, agents)
     write_file("agents", listed.text)
     requests = requests_sheet(edit rng, agents)
@@ -216,15 +206,14 @@ test "drawn sheets print the model's list and awards" (seed: u64) with scenarios
         list = expected_list(model, loaded, unit)
         for (flag, expected) in [("", list), (" --explain", list + expected_awards(model))] {
           ran = run_command("{command}{option}{flag}")
-          expect CommandResult { ..ran, stdout: unpadded(ran.stdout) }
-            == CommandResult { stdout: expected, stderr: warning }
+          expect CommandResult { ..ran, stdout: unpadded(ran.stdout) } == success(expected, warning)
         }
       }
     }
   })
 }
 
-test "drawn sheets print the model's collections" (seed: u64) with scenarios {
+test "drawn sheets print the model's collections" (seed: u64) {
   var rng = random.new(seed)
   drawn =
     rng.sample(names, rng.between(0, names.size)).map(name => random_agent_or_town(edit rng, name))
@@ -234,7 +223,7 @@ test "drawn sheets print the model's collections" (seed: u64) with scenarios {
   bundle_value = money_text(model_bundle * unit).replace(",", "")
   command = "agents requests --bundles {loaded} --bundle-value {bundle_value}"
 
-  scenarios.run(main, autostart: false, () => {
+  on_machine(() => {
     write_file("agents", agents_sheet(edit rng, agents).text)
     write_file("requests", requests_sheet(edit rng, agents).sheet.text)
     for allowed in [rng.below(3), rng.between(3, 20)] {
@@ -257,74 +246,60 @@ fn styled(hundredths: Int, thousands: Str, point: Str, places: Int) -> Text {
   if fraction.is_empty() { whole } else { whole + point + fraction }
 }
 
-test "an amount is read as it was meant, or else refused" (seed: u64) with scenarios {
+test "an amount is read as it was meant, or else refused" (seed: u64) {
   var rng = random.new(seed)
   hundredths = rng.between(1, 999) * 10.pow(rng.below(7))
   places = rng.below(5)
 
   // This plan changes if any one of the four amounts is read as less than the others.
   expected = "Ada|1|{money_text(hundredths)}|1|0|0|0"
-  scenarios.run(main, autostart: false, () => {
-    for (thousands, point) in [("", "."), (",", "."), (".", ","), (" ", ","), ("'", ".")] {
-      for tried in 0..4 {
-        var amounts = List.filled(4, styled(hundredths, "", ".", 2))
-        amounts[tried] = styled(hundredths, thousands, point, places)
-        [cash, balance, amount, bundle] = amounts else panic("there are four")
-        request = "Ada,2027-01-04,09:00,withdrawal,\"{amount}\"\n"
-        write_file("agents", "agent,cash,balance,minimum\nAda,\"{cash}\",\"{balance}\",9\n")
-        write_file("requests", "agent,date,time,kind,amount\n" + request.repeat(2))
+  for (thousands, point) in [("", "."), (",", "."), (".", ","), (" ", ","), ("'", ".")] {
+    for tried in 0..4 {
+      var amounts = List.filled(4, styled(hundredths, "", ".", 2))
+      amounts[tried] = styled(hundredths, thousands, point, places)
+      [cash, balance, amount, bundle] = amounts else panic("there are four")
+      request = "Ada,2027-01-04,09:00,withdrawal,\"{amount}\"\n"
+      ran = run_on(
+        "Ada,\"{cash}\",\"{balance}\",9\n",
+        "agent,date,time,kind,amount\n" + request.repeat(2),
+        "--bundles 9 --bundle-value \"{bundle}\"",
+      )
 
-        ran = run_command("agents requests --bundles 9 --bundle-value \"{bundle}\"")
-        may_refuse = thousands != "" or places == 3
-        if may_refuse and ran.exit_code == 2 and ran.stdout == "" { continue }
-        expect ran.exit_code == 0
-        expect unpadded(ran.stdout).lines()[1] == expected + "|9, 8 short (can't pay)"
-      }
+      may_refuse = thousands != "" or places == 3
+      if may_refuse and ran.exit_code == 2 and ran.stdout == "" { continue }
+      expect ran.exit_code == 0
+      expect unpadded(ran.stdout).lines()[1] == expected + "|9, 8 short (can't pay)"
     }
-  })
+  }
 }
 
 // In the rows' order the deposit pays for the withdrawal, but by the times it comes too late.
 fn run_with_times_under(heading: Str) -> CommandResult {
-  write_file("agents", "agent,cash,balance,minimum\nAda,0,5000,\n")
-  write_file(
-    "requests",
+  requests = """
+    agent,date,{heading},kind,amount
+    Ada,2027-01-04,17:00,deposit,900
+    Ada,2027-01-04,09:00,withdrawal,900
     """
-      agent,date,{heading},kind,amount
-      Ada,2027-01-04,17:00,deposit,900
-      Ada,2027-01-04,09:00,withdrawal,900
-      """,
-  )
-  run_command("agents requests --bundles 1 --bundle-value 1000")
+  run_on("Ada,0,5000,\n", requests, one_bundle)
 }
 
-test "a no-break space after the time's heading doesn't hide the times" with scenarios {
-  scenarios.run(main, autostart: false, () => {
-    expect run_with_times_under("time").stdout.contains("1 delivered")
-    expect run_with_times_under("time\u{a0}") == run_with_times_under("time")
-  })
+test "a no-break space after the time's heading doesn't hide the times" {
+  expect run_with_times_under("time").stdout.contains("1 delivered")
+  expect run_with_times_under("time\u{a0}") == run_with_times_under("time")
 }
 
-test "whatever their heading, times are used or the command says that they weren't" with scenarios {
+test "whatever their heading, times are used or the command says that they weren't" {
   heading = each("", " ", "\u{a0}", "\u{200b}", "\u{feff}")
     + each("time", "TIME", "tiem", "hour", "timestamp", "")
     + each("", "\t", "\u{a0}", "\u{200e}", " (EAT)")
 
-  scenarios.run(main, autostart: false, () => {
-    ran = run_with_times_under(heading)
-    expect ran.exit_code == 0
-    warning = if ran.stdout.contains("1 delivered") { "" } else { no_times_warning }
-    expect ran.stderr == warning + no_ids_warning
-  })
+  ran = run_with_times_under(heading)
+  expect ran.exit_code == 0
+  warning = if ran.stdout.contains("1 delivered") { "" } else { no_times_warning }
+  expect ran.stderr == warning + no_ids_warning
 }
 
-fn run_on(agents: Str, requests: Str, options: Str) -> CommandResult {
-  write_file("agents", "agent,cash,balance,minimum\n" + agents)
-  write_file("requests", requests)
-  run_command("agents requests {options}")
-}
-
-test "the list shows the deposits that a delivery costs" with scenarios {
+test "the list shows the deposits that a delivery costs" {
   agents = "Ada,0,10000,\nBo,0,10000,\nCy,0,500,"
   requests = """
     agent,date,time,kind,amount
@@ -353,13 +328,11 @@ test "the list shows the deposits that a delivery costs" with scenarios {
         2  Bo           1                   1
 
     """
-  scenarios.run(main, autostart: false, () => {
-    expect run_on(agents, requests, "--bundles 3 --bundle-value 10000 --explain")
-      == CommandResult { stdout: list, stderr: no_ids_warning }
-  })
+  expect run_on(agents, requests, "--bundles 3 --bundle-value 10000 --explain")
+    == success(list, no_ids_warning)
 }
 
-test "a minimum that does harm is named, and one that saves a deposit isn't" with scenarios {
+test "a minimum that does harm is named, and one that saves a deposit isn't" {
   agents = "Hill Village,300,2000,1\nSchool Road,500,1000,1"
   requests = """
     agent,date,time,kind,amount
@@ -380,13 +353,11 @@ test "a minimum that does harm is named, and one that saves a deposit isn't" wit
     Hill Village would refuse more customers in all: 1 before, 2 after.
 
     """
-  scenarios.run(main, autostart: false, () => {
-    expect run_on(agents, requests, "--bundles 2 --bundle-value 1000")
-      == CommandResult { stdout: list, stderr: no_ids_warning }
-  })
+  expect run_on(agents, requests, "--bundles 2 --bundle-value 1000")
+    == success(list, no_ids_warning)
 }
 
-test "kinds may have capitals, and hours one digit" with scenarios {
+test "kinds may have capitals, and hours one digit" {
   agents = "Ada,0,5000,"
   requests = """
     agent,date,time,kind,amount
@@ -403,13 +374,11 @@ test "kinds may have capitals, and hours one digit" with scenarios {
     Deposits refused in the replay: 0 before, 0 after.
 
     """
-  scenarios.run(main, autostart: false, () => {
-    expect run_on(agents, requests, "--bundles 2 --bundle-value 1000")
-      == CommandResult { stdout: list, stderr: no_ids_warning }
-  })
+  expect run_on(agents, requests, "--bundles 2 --bundle-value 1000")
+    == success(list, no_ids_warning)
 }
 
-test "a time with PM, or an amount with a comma, is refused with the reason" with scenarios {
+test "a time with PM, or an amount with a comma, is refused with the reason" {
   (cells, reason) = each(
     ("1:30 PM,withdrawal,400", "time: must be a time of day, such as 09:30"),
     (
@@ -419,15 +388,10 @@ test "a time with PM, or an amount with a comma, is refused with the reason" wit
   )
 
   requests = "agent,date,time,kind,amount\nAda,2027-01-04,{cells}\n"
-  scenarios.run(main, autostart: false, () => {
-    expect run_on("Ada,0,5000,", requests, "--bundles 1 --bundle-value 1000")
-      == refusal("requests: {reason}, on line 2")
-  })
+  expect run_on("Ada,0,5000,", requests, one_bundle) == refusal("requests: {reason}, on line 2")
 }
 
-fn repeats_warning(rows: Str) -> Text { "kiosk-cash: requests: warning: left out {rows}\n" }
-
-test "repeated rows don't win a bundle" with scenarios {
+test "repeated rows don't win a bundle" {
   agents = "Ada,0,5000,\nBo,0,5000,"
   requests = """
     agent,date,time,kind,amount,id
@@ -449,13 +413,10 @@ test "repeated rows don't win a bundle" with scenarios {
     Deposits refused in the replay: 0 before, 0 after.
 
     """
-  scenarios.run(main, autostart: false, () => {
-    expect run_on(agents, requests, "--bundles 1 --bundle-value 1000")
-      == CommandResult { stdout: list, stderr: repeats_warning("2 repeated rows") }
-  })
+  expect run_on(agents, requests, one_bundle) == success(list, repeats_warning("2 repeated rows"))
 }
 
-test "a repeat needs the same agent, date and id, and keeps the first row's place" with scenarios {
+test "a repeat needs the same agent, date and id, and keeps the first row's place" {
   agents = "Ada,0,5000,\nBo,0,5000,"
   requests = """
     agent,date,time,kind,amount,id
@@ -479,13 +440,11 @@ test "a repeat needs the same agent, date and id, and keeps the first row's plac
     Deposits refused in the replay: 0 before, 0 after.
 
     """
-  scenarios.run(main, autostart: false, () => {
-    expect run_on(agents, requests, "--bundles 0 --bundle-value 1000")
-      == CommandResult { stdout: list, stderr: repeats_warning("1 repeated row") }
-  })
+  expect run_on(agents, requests, "--bundles 0 --bundle-value 1000")
+    == success(list, repeats_warning("1 repeated row"))
 }
 
-test "rows that share an id but disagree are refused" with scenarios {
+test "rows that share an id but disagree are refused" {
   agents = "Ada,0,5000,"
   requests = """
     agent,date,time,kind,amount,id
@@ -493,13 +452,11 @@ test "rows that share an id but disagree are refused" with scenarios {
     Ada,2027-01-04,10:00,withdrawal,200,T102
     Ada,2027-01-04,09:00,withdrawal,20,T101
     """
-  scenarios.run(main, autostart: false, () => {
-    expect run_on(agents, requests, "--bundles 1 --bundle-value 1000")
-      == refusal("requests: id: T101 has a different time, kind or amount on line 4 than on line 2")
-  })
+  expect run_on(agents, requests, one_bundle)
+    == refusal("requests: id: T101 has a different time, kind or amount on line 4 than on line 2")
 }
 
-test "--count-deposits takes the deposits that a bundle costs from its gain" with scenarios {
+test "--count-deposits takes the deposits that a bundle costs from its gain" {
   agents = "Ada,0,1000,\nBo,0,5000,\nCy,0,1000,"
   requests = """
     agent,date,time,kind,amount
@@ -528,14 +485,11 @@ test "--count-deposits takes the deposits that a bundle costs from its gain" wit
         2  Ada          1                   1
 
     """
-  scenarios.run(main, autostart: false, () => {
-    expect run_on(agents, requests, "--bundles 3 --bundle-value 1000 --count-deposits --explain")
-      == CommandResult { stdout: list, stderr: no_ids_warning }
-  })
+  expect run_on(agents, requests, "--bundles 3 --bundle-value 1000 --count-deposits --explain")
+    == success(list, no_ids_warning)
 }
 
-test "--count-deposits still meets a harmful minimum, and sells no cash just for deposits"
-    with scenarios {
+test "--count-deposits still meets a harmful minimum, and sells no cash just for deposits" {
   agents = "Hill Village,0,1000,1\nCattle Yard,0,2000,\nSchool Road,0,1500,"
   requests = """
     agent,date,time,kind,amount
@@ -565,13 +519,11 @@ test "--count-deposits still meets a harmful minimum, and sells no cash just for
 
     """
   warnings = no_ids_warning + short_history_warning("School Road", 1, 3)
-  scenarios.run(main, autostart: false, () => {
-    expect run_on(agents, requests, "--bundles 5 --bundle-value 1000 --count-deposits --explain")
-      == CommandResult { stdout: list, stderr: warnings }
-  })
+  expect run_on(agents, requests, "--bundles 5 --bundle-value 1000 --count-deposits --explain")
+    == success(list, warnings)
 }
 
-test "--collect buys each bundle where it now helps most" with scenarios {
+test "--collect buys each bundle where it now helps most" {
   agents = "Market Gate,0,5000,\nBank Street,4000,0,\nTown Hall,3000,0,"
   requests = """
     agent,date,time,kind,amount
@@ -608,14 +560,11 @@ test "--collect buys each bundle where it now helps most" with scenarios {
              3  Bank Street        1                   2
 
     """
-  scenarios.run(main, autostart: false, () => {
-    expect run_on(agents, requests, "--bundles 3 --bundle-value 1000 --collect 3 --explain")
-      == CommandResult { stdout: list, stderr: no_ids_warning }
-  })
+  expect run_on(agents, requests, "--bundles 3 --bundle-value 1000 --collect 3 --explain")
+    == success(list, no_ids_warning)
 }
 
-test "--collect passes over a minimum, a delivery and a till that's short of a bundle"
-    with scenarios {
+test "--collect passes over a minimum, a delivery and a till that's short of a bundle" {
   agents = "Hill Village,3000,0,1\nAda,1000,1000,\nBo,999.99,0,\nCy,1000,0,0"
   requests = """
     agent,date,time,kind,amount
@@ -650,16 +599,14 @@ test "--collect passes over a minimum, a delivery and a till that's short of a b
     """
   warnings = no_ids_warning
     + ["Hill Village", "Bo", "Cy"].map(name => short_history_warning(name, 1, 3)).join("")
-  scenarios.run(main, autostart: false, () => {
-    expect run_on(
-      agents,
-      requests,
-      "--bundles 1 --bundle-value 1000 --count-deposits --collect 9 --explain",
-    ) == CommandResult { stdout: list, stderr: warnings }
-  })
+  expect run_on(
+    agents,
+    requests,
+    "--bundles 1 --bundle-value 1000 --count-deposits --collect 9 --explain",
+  ) == success(list, warnings)
 }
 
-test "--collect takes the smallest lots first, and stops when none fits" with scenarios {
+test "--collect takes the smallest lots first, and stops when none fits" {
   agents = "Market Gate,0,5000,\nAda,5000,0,\nBo,5000,0,\nCy,5000,0,"
   requests = """
     agent,date,time,kind,amount
@@ -692,13 +639,11 @@ test "--collect takes the smallest lots first, and stops when none fits" with sc
     """
   warnings =
     no_ids_warning + short_history_warning("Market Gate", 1, 3) + short_history_warning("Cy", 1, 3)
-  scenarios.run(main, autostart: false, () => {
-    expect run_on(agents, requests, "--bundles 0 --bundle-value 1000 --collect 5 --explain")
-      == CommandResult { stdout: list, stderr: warnings }
-  })
+  expect run_on(agents, requests, "--bundles 0 --bundle-value 1000 --collect 5 --explain")
+    == success(list, warnings)
 }
 
-test "a collection has to lower both the total and the refused deposits" with scenarios {
+test "a collection has to lower both the total and the refused deposits" {
   agents = "Ada,1000,0,\nBo,1500,0,\nCy,2000,0,"
   requests = """
     agent,date,time,kind,amount
@@ -724,13 +669,11 @@ test "a collection has to lower both the total and the refused deposits" with sc
     Deposits refused in the replay: 4 before, 1 after.
 
     """
-  scenarios.run(main, autostart: false, () => {
-    expect run_on(agents, requests, "--bundles 1 --bundle-value 1000 --collect 4")
-      == CommandResult { stdout: list, stderr: no_ids_warning }
-  })
+  expect run_on(agents, requests, "--bundles 1 --bundle-value 1000 --collect 4")
+    == success(list, no_ids_warning)
 }
 
-test "--collect 0 counts deposits, and shows that nothing was collected" with scenarios {
+test "--collect 0 counts deposits, and shows that nothing was collected" {
   agents = "Ada,0,1000,\nBank Street,4000,0,"
   requests = """
     agent,date,time,kind,amount
@@ -754,21 +697,15 @@ test "--collect 0 counts deposits, and shows that nothing was collected" with sc
     Nothing was collected.
 
     """
-  scenarios.run(main, autostart: false, () => {
-    expect run_on(agents, requests, "--bundles 1 --bundle-value 1000 --collect 0 --explain")
-      == CommandResult { stdout: list, stderr: no_ids_warning }
-  })
+  expect run_on(agents, requests, "--bundles 1 --bundle-value 1000 --collect 0 --explain")
+    == success(list, no_ids_warning)
 }
 
-test "--collect takes only a whole number" with scenarios {
+test "--collect takes only a whole number" {
   allowed = each("1.5", "-1", "many", "1e3", "1,000", "\"\"", "", "--explain")
   requests = "agent,date,time,kind,amount\nBank Street,2027-01-04,09:00,deposit,500\n"
-  scenarios.run(main, autostart: false, () => {
-    options = "--bundles 1 --bundle-value 1000 --collect {allowed}"
-    ran = run_on("Bank Street,4000,0,", requests, options)
-    expect ran.exit_code == 2 and ran.stdout == ""
-    expect ran.stderr.lines()[0].contains("--collect")
-  })
+  options = "--bundles 1 --bundle-value 1000 --collect {allowed}"
+  expect_bad_option(run_on("Bank Street,4000,0,", requests, options), "--collect")
 }
 
 // Without a limit, Ada would win three bundles of 1,000 and hold 3,500.
@@ -788,8 +725,7 @@ fn run_on_busy_ada(options: Str) -> CommandResult {
   run_on("Ada,500,9000,\nBo,0,9000,", requests, "--bundles 3 --bundle-value 1000 {options}")
 }
 
-test "--cash-limit may be reached exactly, and the spare bundle goes to the next agent"
-    with scenarios {
+test "--cash-limit may be reached exactly, and the spare bundle goes to the next agent" {
   list = """
     Agent  Bundles      Cash  Withdrawals refused  After  Deposits refused  After  Minimum
     Ada          2  2,000.00                    6      2                 0      0
@@ -805,13 +741,10 @@ test "--cash-limit may be reached exactly, and the spare bundle goes to the next
         3  Bo           1                   1
 
     """
-  scenarios.run(main, autostart: false, () => {
-    expect run_on_busy_ada("--cash-limit 2500 --explain")
-      == CommandResult { stdout: list, stderr: no_ids_warning }
-  })
+  expect run_on_busy_ada("--cash-limit 2500 --explain") == success(list, no_ids_warning)
 }
 
-test "a bundle that would pass --cash-limit by a cent isn't delivered" with scenarios {
+test "a bundle that would pass --cash-limit by a cent isn't delivered" {
   list = """
     Agent  Bundles      Cash  Withdrawals refused  After  Deposits refused  After  Minimum
     Ada          1  1,000.00                    6      4                 0      0
@@ -827,13 +760,10 @@ test "a bundle that would pass --cash-limit by a cent isn't delivered" with scen
         3  Bo           1                   1
 
     """
-  scenarios.run(main, autostart: false, () => {
-    expect run_on_busy_ada("--cash-limit 2499.99 --explain")
-      == CommandResult { stdout: list, stderr: no_ids_warning }
-  })
+  expect run_on_busy_ada("--cash-limit 2499.99 --explain") == success(list, no_ids_warning)
 }
 
-test "--cash-limit 0 keeps everything back" with scenarios {
+test "--cash-limit 0 keeps everything back" {
   list = """
     Agent  Bundles  Cash  Withdrawals refused  After  Deposits refused  After  Minimum
     Ada          0  0.00                    6      6                 0      0
@@ -844,13 +774,10 @@ test "--cash-limit 0 keeps everything back" with scenarios {
     Deposits refused in the replay: 0 before, 0 after.
 
     """
-  scenarios.run(main, autostart: false, () => {
-    expect run_on_busy_ada("--cash-limit 0")
-      == CommandResult { stdout: list, stderr: no_ids_warning }
-  })
+  expect run_on_busy_ada("--cash-limit 0") == success(list, no_ids_warning)
 }
 
-test "a --cash-limit that no delivery would pass changes nothing" with scenarios {
+test "a --cash-limit that no delivery would pass changes nothing" {
   list = """
     Agent  Bundles      Cash  Withdrawals refused  After  Deposits refused  After  Minimum
     Ada          3  3,000.00                    6      0                 0      0
@@ -866,15 +793,12 @@ test "a --cash-limit that no delivery would pass changes nothing" with scenarios
         3  Ada          1                   2
 
     """
-  scenarios.run(main, autostart: false, () => {
-    expect run_on_busy_ada("--cash-limit 3500 --count-deposits --explain")
-      == CommandResult { stdout: list, stderr: no_ids_warning }
-    expect run_on_busy_ada("--count-deposits --explain")
-      == CommandResult { stdout: list, stderr: no_ids_warning }
-  })
+  expect run_on_busy_ada("--cash-limit 3500 --count-deposits --explain")
+    == success(list, no_ids_warning)
+  expect run_on_busy_ada("--count-deposits --explain") == success(list, no_ids_warning)
 }
 
-test "a full till gets nothing, but a deposit may take one above --cash-limit" with scenarios {
+test "a full till gets nothing, but a deposit may take one above --cash-limit" {
   agents = "Ada,3500,9000,\nBo,3000,9000,\nCy,0,9000,"
   requests = """
     agent,date,time,kind,amount
@@ -899,13 +823,11 @@ test "a full till gets nothing, but a deposit may take one above --cash-limit" w
         1  Cy           1                   1
 
     """
-  scenarios.run(main, autostart: false, () => {
-    expect run_on(agents, requests, "--bundles 4 --bundle-value 1000 --cash-limit 3000 --explain")
-      == CommandResult { stdout: list, stderr: no_ids_warning }
-  })
+  expect run_on(agents, requests, "--bundles 4 --bundle-value 1000 --cash-limit 3000 --explain")
+    == success(list, no_ids_warning)
 }
 
-test "all of a lot has to fit under --cash-limit, and a minimum takes up room" with scenarios {
+test "all of a lot has to fit under --cash-limit, and a minimum takes up room" {
   agents = "Ada,1500,9000,\nBo,0,9000,\nHill Village,200,9000,1"
   requests = """
     agent,date,time,kind,amount
@@ -931,13 +853,11 @@ test "all of a lot has to fit under --cash-limit, and a minimum takes up room" w
         2  Bo                  2                   1
 
     """
-  scenarios.run(main, autostart: false, () => {
-    expect run_on(agents, requests, "--bundles 8 --bundle-value 1000 --cash-limit 3000 --explain")
-      == CommandResult { stdout: list, stderr: no_ids_warning }
-  })
+  expect run_on(agents, requests, "--bundles 8 --bundle-value 1000 --cash-limit 3000 --explain")
+    == success(list, no_ids_warning)
 }
 
-test "--cash-limit neither causes a collection nor stops one" with scenarios {
+test "--cash-limit neither causes a collection nor stops one" {
   agents = "Ada,0,9000,\nBo,6000,0,\nCy,8000,5000,\nDi,2000,1000,"
   requests = """
     agent,date,time,kind,amount
@@ -976,16 +896,14 @@ test "--cash-limit neither causes a collection nor stops one" with scenarios {
     """
   warnings =
     no_ids_warning + ["Ada", "Bo", "Cy"].map(name => short_history_warning(name, 1, 4)).join("")
-  scenarios.run(main, autostart: false, () => {
-    expect run_on(
-      agents,
-      requests,
-      "--bundles 5 --bundle-value 1000 --cash-limit 2000 --collect 4 --explain",
-    ) == CommandResult { stdout: list, stderr: warnings }
-  })
+  expect run_on(
+    agents,
+    requests,
+    "--bundles 5 --bundle-value 1000 --cash-limit 2000 --collect 4 --explain",
+  ) == success(list, warnings)
 }
 
-test "--cash-limit takes only an amount" with scenarios {
+test "--cash-limit takes only an amount" {
   limit = each(
     "2,500",
     "2.500",
@@ -998,18 +916,10 @@ test "--cash-limit takes only an amount" with scenarios {
     "",
     "--explain",
   )
-  scenarios.run(main, autostart: false, () => {
-    ran = run_on_busy_ada("--cash-limit {limit}")
-    expect ran.exit_code == 2 and ran.stdout == ""
-    expect ran.stderr.lines()[0].contains("--cash-limit")
-  })
+  expect_bad_option(run_on_busy_ada("--cash-limit {limit}"), "--cash-limit")
 }
 
-fn overfilled_warning(name: Str, till: Str) -> Text {
-  "kiosk-cash: warning: {name}'s minimum takes their cash to {till}, above --cash-limit\n"
-}
-
-test "a minimum is delivered above --cash-limit, with a warning" with scenarios {
+test "a minimum is delivered above --cash-limit, with a warning" {
   agents = "Ada,0,9000,\nHill Village,1500,9000,2\nExact,1000,9000,1\nUnpaid,5000,0,1"
   requests = """
     agent,date,time,kind,amount
@@ -1033,24 +943,20 @@ test "a minimum is delivered above --cash-limit, with a warning" with scenarios 
     + no_requests_warning("Exact")
     + no_requests_warning("Unpaid")
     + overfilled_warning("Hill Village", "3,500.00")
-  scenarios.run(main, autostart: false, () => {
-    expect run_on(agents, requests, "--bundles 6 --bundle-value 1000 --cash-limit 2000")
-      == CommandResult { stdout: list, stderr: warnings }
-  })
+  expect run_on(agents, requests, "--bundles 6 --bundle-value 1000 --cash-limit 2000")
+    == success(list, warnings)
 }
 
-test "a name can't add a line to a warning, or to the list's flags" with scenarios {
-  scenarios.run(main, autostart: false, () => {
-    options = "--bundles 1 --bundle-value 1 --cash-limit 0"
-    ran = run_on("\"Ada\nBo\",0,1,1", "agent,date,time,kind,amount\n", options)
-    expect ran.stderr
-      == sheet_warning("agents", "1 row has a cell of several lines, first on line 2")
-        + no_ids_warning
-        + no_requests_warning(`Ada\x0aBo`)
-        + overfilled_warning(`Ada\x0aBo`, "1.00")
-    expect ran.stdout.lines().last()
-      == "Ada\u{fffd}Bo's minimum takes their cash to 1.00, above the cash limit."
-  })
+test "a name can't add a line to a warning, or to the list's flags" {
+  options = "--bundles 1 --bundle-value 1 --cash-limit 0"
+  ran = run_on("\"Ada\nBo\",0,1,1", "agent,date,time,kind,amount\n", options)
+  expect ran.stderr
+    == sheet_warning("agents", "1 row has a cell of several lines, first on line 2")
+      + no_ids_warning
+      + no_requests_warning(`Ada\x0aBo`)
+      + overfilled_warning(`Ada\x0aBo`, "1.00")
+  expect ran.stdout.lines().last()
+    == "Ada\u{fffd}Bo's minimum takes their cash to 1.00, above the cash limit."
 }
 
 fn expected_overfilled(model: ModelPlan, limit: Int, unit: Int) -> Text {
@@ -1074,8 +980,7 @@ fn expected_flags(model: ModelPlan, limit: Int, unit: Int) -> Text {
   flags
 }
 
-test "drawn sheets print the model's list and warnings under a cash limit" (seed: u64)
-    with scenarios {
+test "drawn sheets print the model's list and warnings under a cash limit" (seed: u64) {
   var rng = random.new(seed)
   drawn =
     rng.sample(names, rng.between(0, names.size)).map(name => random_agent_or_town(edit rng, name))
@@ -1086,7 +991,7 @@ test "drawn sheets print the model's list and warnings under a cash limit" (seed
   command = "agents requests --bundles {loaded} --bundle-value {bundle_value} --explain"
   cash_limit = " --cash-limit " + money_text(limit * unit).replace(",", "")
 
-  scenarios.run(main, autostart: false, () => {
+  on_machine(() => {
     write_file("agents", agents_sheet(edit rng, agents).text)
     write_file("requests", requests_sheet(edit rng, agents).sheet.text)
     sheet_warnings = run_command(command).stderr
@@ -1113,17 +1018,7 @@ test "drawn sheets print the model's list and warnings under a cash limit" (seed
   })
 }
 
-const ada_and_bo = "Ada,0,9000,\nBo,0,9000,"
-const one_bundle = "--bundles 1 --bundle-value 1000"
-
-fn sheet_warning(sheet: Str, message: Str) -> Text { "kiosk-cash: {sheet}: warning: {message}\n" }
-fn no_requests_warning(name: Str) -> Text { sheet_warning("requests", "{name} has no requests") }
-
-fn short_history_warning(name: Str, present: Int, date_count: Int) -> Text {
-  sheet_warning("requests", "{name} has requests on only {present} of {date_count} dates")
-}
-
-test "an agent whom the export missed is warned of" with scenarios {
+test "an agent whom the export missed is warned of" {
   requests = "agent,date,time,kind,amount\nAda,2027-01-04,09:00,withdrawal,500\n"
   list = """
     Agent  Bundles      Cash  Withdrawals refused  After  Deposits refused  After  Minimum
@@ -1136,13 +1031,10 @@ test "an agent whom the export missed is warned of" with scenarios {
 
     """
   warnings = no_ids_warning + sheet_warning("requests", "Bo has no requests")
-  scenarios.run(main, autostart: false, () => {
-    expect run_on(ada_and_bo, requests, one_bundle)
-      == CommandResult { stdout: list, stderr: warnings }
-  })
+  expect run_on(ada_and_bo, requests, one_bundle) == success(list, warnings)
 }
 
-test "a short history is warned of, and isn't scaled" with scenarios {
+test "a short history is warned of, and isn't scaled" {
   requests = """
     agent,date,time,kind,amount
     Old,2027-01-01,09:00,withdrawal,100
@@ -1166,22 +1058,17 @@ test "a short history is warned of, and isn't scaled" with scenarios {
 
     """
   warnings = no_ids_warning + sheet_warning("requests", "New has requests on only 2 of 5 dates")
-  scenarios.run(main, autostart: false, () => {
-    expect run_on("Old,0,9000,\nNew,0,9000,", requests, one_bundle)
-      == CommandResult { stdout: list, stderr: warnings }
-  })
+  expect run_on("Old,0,9000,\nNew,0,9000,", requests, one_bundle) == success(list, warnings)
 }
 
-test "a sheet of headings alone warns of every agent, in their order" with scenarios {
-  scenarios.run(main, autostart: false, () => {
-    ran = run_on("Zoe,0,9000,\nAda,0,9000,", "agent,date,time,kind,amount,id\n", one_bundle)
-    expect ran.exit_code == 0
-    expect ran.stderr == no_requests_warning("Zoe") + no_requests_warning("Ada")
-  })
+test "a sheet of headings alone warns of every agent, in their order" {
+  ran = run_on("Zoe,0,9000,\nAda,0,9000,", "agent,date,time,kind,amount,id\n", one_bundle)
+  expect ran.exit_code == 0
+  expect ran.stderr == no_requests_warning("Zoe") + no_requests_warning("Ada")
 }
 
 // Nobody has all four dates, and two of them are spelled in two ways.
-test "exactly half of the sheet's dates is enough" with scenarios {
+test "exactly half of the sheet's dates is enough" {
   requests = """
     agent,date,time,kind,amount,id
     Ada,2027-01-01,09:00,withdrawal,100,
@@ -1192,13 +1079,11 @@ test "exactly half of the sheet's dates is enough" with scenarios {
     CY,2027-01-01,09:00,withdrawal,100,
     cy,2027-01-01 0:00:00,10:00,withdrawal,100,
     """
-  scenarios.run(main, autostart: false, () => {
-    ran = run_on("{ada_and_bo}\nCy,0,9000,", requests, one_bundle)
-    expect ran.exit_code == 0 and ran.stderr == short_history_warning("Cy", 1, 4)
-  })
+  ran = run_on("{ada_and_bo}\nCy,0,9000,", requests, one_bundle)
+  expect ran.exit_code == 0 and ran.stderr == short_history_warning("Cy", 1, 4)
 }
 
-test "the list shows an uninsured till" with scenarios {
+test "the list shows an uninsured till" {
   agents = "Hill,60000,90000,2\nLake,0,90000,2"
   requests = "agent,date,time,kind,amount\nLake,2027-01-04,09:00,withdrawal,15000\n"
   list = """
@@ -1213,14 +1098,11 @@ test "the list shows an uninsured till" with scenarios {
 
     """
   warnings = no_ids_warning + no_requests_warning("Hill") + overfilled_warning("Hill", "70,000.00")
-  scenarios.run(main, autostart: false, () => {
-    expect run_on(agents, requests, "--bundles 2 --bundle-value 10000 --cash-limit 50000")
-      == CommandResult { stdout: list, stderr: warnings }
-  })
+  expect run_on(agents, requests, "--bundles 2 --bundle-value 10000 --cash-limit 50000")
+    == success(list, warnings)
 }
 
-test "uninsured tills come after those who would refuse more, and before the awards"
-    with scenarios {
+test "uninsured tills come after those who would refuse more, and before the awards" {
   agents = "Hill,2500,1000,1\nLake,2000,9000,1\nTown,5000,0,\nRidge,3000.50,9000,2\nAda,0,9000,"
   requests = """
     agent,date,time,kind,amount
@@ -1257,9 +1139,7 @@ test "uninsured tills come after those who would refuse more, and before the awa
   warnings = no_ids_warning
     + overfilled_warning("Hill", "3,500.00")
     + overfilled_warning("Ridge", "5,000.50")
-  scenarios.run(main, autostart: false, () => {
-    expect run_on(agents, requests, options) == CommandResult { stdout: list, stderr: warnings }
-  })
+  expect run_on(agents, requests, options) == success(list, warnings)
 }
 
 // Bo wins the bundle if his repeat counts, and otherwise the tie goes to Ada.
@@ -1273,7 +1153,7 @@ fn run_with_ids_under(heading: Str) -> CommandResult {
   run_on(ada_and_bo, requests, one_bundle)
 }
 
-test "ids under another heading aren't read, and the command says so" with scenarios {
+test "ids under another heading aren't read, and the command says so" {
   list = """
     Agent  Bundles      Cash  Withdrawals refused  After  Deposits refused  After  Minimum
     Ada          0      0.00                    1      1                 0      0
@@ -1284,27 +1164,21 @@ test "ids under another heading aren't read, and the command says so" with scena
     Deposits refused in the replay: 0 before, 0 after.
 
     """
-  scenarios.run(main, autostart: false, () => {
-    expect run_with_ids_under("Transaction ID")
-      == CommandResult { stdout: list, stderr: no_ids_warning }
-  })
+  expect run_with_ids_under("Transaction ID") == success(list, no_ids_warning)
 }
 
-test "whatever their heading, ids are used or the command says that they weren't" with scenarios {
+test "whatever their heading, ids are used or the command says that they weren't" {
   heading = each("", " ", "\u{a0}", "\u{200b}", "\u{feff}")
     + each("id", "ID", "ids", "request_id", "reference", "")
     + each("", "\t", "\u{a0}", "\u{200b}", " no.")
 
-  scenarios.run(main, autostart: false, () => {
-    ran = run_with_ids_under(heading)
-    counted_once = ran.stdout.contains("Withdrawals refused in the replay: 2 before")
-    expect ran.exit_code == 0
-    expect ran.stderr
-      == if counted_once { repeats_warning("1 repeated row") } else { no_ids_warning }
-  })
+  ran = run_with_ids_under(heading)
+  counted_once = ran.stdout.contains("Withdrawals refused in the replay: 2 before")
+  expect ran.exit_code == 0
+  expect ran.stderr == if counted_once { repeats_warning("1 repeated row") } else { no_ids_warning }
 }
 
-test "ditto marks that swallow a request are warned of" with scenarios {
+test "ditto marks that swallow a request are warned of" {
   requests = """
     agent,date,time,kind,amount,note
     Ada,2027-01-04,09:00,withdrawal,500,
@@ -1323,13 +1197,10 @@ test "ditto marks that swallow a request are warned of" with scenarios {
     """
   warnings =
     sheet_warning("requests", "1 row has a cell of several lines, first on line 3") + no_ids_warning
-  scenarios.run(main, autostart: false, () => {
-    expect run_on(ada_and_bo, requests, one_bundle)
-      == CommandResult { stdout: list, stderr: warnings }
-  })
+  expect run_on(ada_and_bo, requests, one_bundle) == success(list, warnings)
 }
 
-test "ditto marks that swallow a village are warned of, along with a real note" with scenarios {
+test "ditto marks that swallow a village are warned of, along with a real note" {
   agents = """
     agent,cash,balance,minimum,note
     Ada,0,9000,,"
@@ -1352,21 +1223,17 @@ test "ditto marks that swallow a village are warned of, along with a real note" 
     Deposits refused in the replay: 0 before, 0 after.
 
     """
-  command = "agents requests --bundles 3 --bundle-value 1000"
+  options = "--bundles 3 --bundle-value 1000"
   warning = sheet_warning("agents", "2 rows have a cell of several lines, first on line 2")
-  scenarios.run(main, autostart: false, () => {
-    write_file("agents", agents)
-    write_file("requests", requests)
-    expect run_command(command) == CommandResult { stdout: list, stderr: warning + no_ids_warning }
+  expect run_on_sheets(agents, requests, options) == success(list, warning + no_ids_warning)
 
-    // If the lost village has requests, the warning is what explains the refusal.
-    write_file("requests", requests.replace("Bo", "Hill"))
-    refused = refusal("requests: agent: Hill isn't in the list of agents, on line 3")
-    expect run_command(command) == CommandResult { ..refused, stderr: warning + refused.stderr }
-  })
+  // If the lost village has requests, the warning is what explains the refusal.
+  refused = refusal("requests: agent: Hill isn't in the list of agents, on line 3")
+  expect run_on_sheets(agents, requests.replace("Bo", "Hill"), options)
+    == CommandResult { ..refused, stderr: warning + refused.stderr }
 }
 
-test "an invisible space in an id doesn't double a request" with scenarios {
+test "an invisible space in an id doesn't double a request" {
   requests = """
     agent,date,time,kind,amount,id
     Ada,2027-01-04,09:00,withdrawal,500,00122
@@ -1384,8 +1251,6 @@ test "an invisible space in an id doesn't double a request" with scenarios {
     Deposits refused in the replay: 0 before, 0 after.
 
     """
-  scenarios.run(main, autostart: false, () => {
-    expect run_on(ada_and_bo, requests, one_bundle)
-      == CommandResult { stdout: list, stderr: repeats_warning("2 repeated rows") }
-  })
+  expect run_on(ada_and_bo, requests, one_bundle)
+    == success(list, repeats_warning("2 repeated rows"))
 }
