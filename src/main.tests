@@ -1,16 +1,17 @@
 // These tests run the real main on a simulated machine.
 import random
 import server/scenarios { CommandResult, run_command, start_command, write_file }
+import ./command_tests/district { random_district }
+import ./command_tests/expected {
+  expected_awards, expected_collections, expected_flags, expected_list, expected_overfilled,
+  money_text, unpadded,
+}
 import ./command_tests/running {
   ada_and_bo, expect_bad_option, no_ids_warning, no_requests_warning, no_times_warning, one_bundle,
   overfilled_warning, refusal, repeats_warning, run_on, run_on_sheets, sheet_warning,
   short_history_warning, success,
 }
-import ./drawn_sheets { DrawnRequests, DrawnSheet, agents_sheet, names, requests_sheet }
-import ./model {
-  ModelAgent, ModelAward, ModelPlan, model_bundle, model_plan, model_trip, random_agent,
-  random_agent_or_town, random_unit,
-}
+import ./model { model_plan, model_trip, random_agent, random_agent_or_town }
 
 with scenarios
 
@@ -83,159 +84,36 @@ test "a list that nobody receives is reported as lost" {
   })
 }
 
-// Puts a bar between a table's cells in place of the padding, which the fixed samples check.
-fn unpadded(output: Str) -> Text {
-  var text: Text = output
-  while text.contains("   ") { text = text.replace("   ", "  ") }
-  text.replace("\n  ", "\n").replace("  ", "|")
-}
-
-fn money_text(hundredths: Int) -> Text {
-  "{(hundredths / 100).with_commas()}.{(hundredths % 100).zero_pad(2)}"
-}
-
-fn expected_row(agent: ModelAgent, unit: Int, is_collecting: Bool) -> Text {
-  cash = money_text(agent.bundles * model_bundle * unit)
-  var row = "{agent.name}|{agent.bundles}|{cash}"
-  if is_collecting {
-    row.add("|{agent.collected}|{money_text(agent.collected * model_bundle * unit)}")
-  }
-
-  row.add("|{agent.refused_before()}|{agent.refused_with(0)}")
-  row.add("|{agent.deposits_before()}|{agent.deposits_after()}")
-  if agent.minimum > 0 { row.add("|{agent.minimum}") }
-  if agent.cannot_pay() > 0 { row.add(", {agent.cannot_pay()} short (can't pay)") }
-  if agent.van_empty() > 0 { row.add(", {agent.van_empty()} short (van empty)") }
-  row + "\n"
-}
-
-fn expected_harm(agent: ModelAgent) -> Text {
-  before = agent.turned_away(agent.collected - agent.bundles).size
-  after = agent.turned_away(0).size
-  line = "{agent.name} would refuse more customers in all: {before} before, {after} after.\n"
-  if after > before { line } else { "" }
-}
-
-fn expected_list(model: ModelPlan, loaded: Int, unit: Int, allowed: Int? = none) -> Text {
-  before = model.agents.sum(agent => agent.refused_before())
-  after = model.agents.sum(agent => agent.refused_with(0))
-  deposits_before = model.agents.sum(agent => agent.deposits_before())
-  deposits_after = model.agents.sum(agent => agent.deposits_after())
-  collected = model.agents.sum(agent => agent.collected)
-  "Agent|Bundles|Cash|"
-    + (if allowed is none { "" } else { "Collect|Collected cash|" })
-    + "Withdrawals refused|After|Deposits refused|After|Minimum\n"
-    + model.agents.map(agent => expected_row(agent, unit, allowed is not none)).join("")
-    + "\nBundles: {loaded - model.kept_back} delivered, {model.kept_back} kept back.\n"
-    + (if allowed is some(most) {
-      "Bundles collected: {collected} of {most} allowed.\n"
-    } else {
-      ""
-    })
-    + "Withdrawals refused in the replay: {before} before, {after} after.\n"
-    + "Deposits refused in the replay: {deposits_before} before, {deposits_after} after.\n"
-    + model.agents.map(expected_harm).join("")
-}
-
-fn expected_awards(model: ModelPlan) -> Text {
-  if model.awards.is_empty() { return "\nNothing was awarded beyond the minimums.\n" }
-  expected_lots("Award", model.awards, model)
-}
-
-fn expected_collections(model: ModelPlan) -> Text {
-  if model.collections.is_empty() { return "\nNothing was collected.\n" }
-  expected_lots("Collection", model.collections, model)
-}
-
-fn expected_lots(heading: Str, awards: [ModelAward], model: ModelPlan) -> Text {
-  var text = "\n{heading}|Agent|Bundles|Refusals prevented\n"
-  for index, award in awards {
-    text.add("{index + 1}|{model.agents[award.agent].name}|{award.bundles}|{award.gain}\n")
-  }
-
-  text
-}
-
-fn expected_multiline(file: Str, sheet: DrawnSheet) -> Text {
-  first = sheet.multiline_rows.first() else return ""
-  count = sheet.multiline_rows.size
-  rows = if count == 1 { "row has" } else { "rows have" }
-  sheet_warning(file, "{count} {rows} a cell of several lines, first on line {first}")
-}
-
-fn expected_warnings(agents: [Agent], requests: DrawnRequests) -> Text {
-  var warnings = expected_multiline("requests", requests.sheet)
-  if not requests.sheet.text.lower_ascii().contains("time") { warnings.add(no_times_warning) }
-  if not requests.has_ids { warnings.add(no_ids_warning) }
-  if requests.repeats > 0 {
-    warnings.add(repeats_warning(requests.repeats.with_noun("repeated row")))
-  }
-
-  for agent in agents {
-    present = agent.days.count(day => not day.is_empty())
-    absent = requests.date_count - present
-    if present == 0 {
-      warnings.add(no_requests_warning(agent.name))
-    } else if absent > present {
-      warnings.add(short_history_warning(agent.name, present, requests.date_count))
-    }
-  }
-
-  warnings
-}
-
 test "drawn sheets print the model's list and awards" (seed: u64) {
   var rng = random.new(seed)
-  drawn = rng.sample(names, rng.between(0, names.size)).map(name => random_agent(edit rng, name))
-  unit = random_unit(edit rng)
-  agents = drawn.map(agent => agent.as_agent(unit))
-  bundle_value = money_text(model_bundle * unit).replace(",", "")
+  district = random_district(edit rng, random_agent)
 
-  on_machine(() => {
-    listed = agents_sheet(edit rng, agents)
-    write_file("agents", listed.text)
-    requests = requests_sheet(edit rng, agents)
-    write_file("requests", requests.sheet.text)
-    warning = expected_multiline("agents", listed) + expected_warnings(agents, requests)
-
-    // The first van often can't cover the minimums, and the second often has bundles to spare.
-    for loaded in [rng.below(5), rng.between(5, 25)] {
-      command = "agents requests --bundles {loaded} --bundle-value {bundle_value}"
-      for (option, count_deposits) in [("", false), (" --count-deposits", true)] {
-        model = model_plan(drawn, loaded, count_deposits)
-        list = expected_list(model, loaded, unit)
-        for (flag, expected) in [("", list), (" --explain", list + expected_awards(model))] {
-          ran = run_command("{command}{option}{flag}")
-          expect CommandResult { ..ran, stdout: unpadded(ran.stdout) } == success(expected, warning)
-        }
+  // The first van often can't cover the minimums, and the second often has bundles to spare.
+  for loaded in [rng.below(5), rng.between(5, 25)] {
+    for (option, count_deposits) in [("", false), ("--count-deposits", true)] {
+      model = model_plan(district.agents, loaded, count_deposits)
+      list = expected_list(model, loaded, district.unit)
+      for (flag, expected) in [("", list), ("--explain", list + expected_awards(model))] {
+        expect district.run(loaded, "{option} {flag}") == success(expected, district.sheet_warnings)
       }
     }
-  })
+  }
 }
 
 test "drawn sheets print the model's collections" (seed: u64) {
   var rng = random.new(seed)
-  drawn =
-    rng.sample(names, rng.between(0, names.size)).map(name => random_agent_or_town(edit rng, name))
-  unit = random_unit(edit rng)
-  agents = drawn.map(agent => agent.as_agent(unit))
+  district = random_district(edit rng, random_agent_or_town)
   loaded = rng.below(15)
-  bundle_value = money_text(model_bundle * unit).replace(",", "")
-  command = "agents requests --bundles {loaded} --bundle-value {bundle_value}"
 
-  on_machine(() => {
-    write_file("agents", agents_sheet(edit rng, agents).text)
-    write_file("requests", requests_sheet(edit rng, agents).sheet.text)
-    for allowed in [rng.below(3), rng.between(3, 20)] {
-      model = model_trip(drawn, loaded, allowed)
-      list = expected_list(model, loaded, unit, allowed)
-      explained = list + expected_awards(model) + expected_collections(model)
-      for (flag, expected) in [("", list), (" --count-deposits", list), (" --explain", explained)] {
-        ran = run_command("{command} --collect {allowed}{flag}")
-        expect ran.exit_code == 0 and unpadded(ran.stdout) == expected
-      }
+  for allowed in [rng.below(3), rng.between(3, 20)] {
+    model = model_trip(district.agents, loaded, allowed)
+    list = expected_list(model, loaded, district.unit, allowed)
+    explained = list + expected_awards(model) + expected_collections(model)
+    for (flag, expected) in [("", list), ("--count-deposits", list), ("--explain", explained)] {
+      expect district.run(loaded, "--collect {allowed} {flag}")
+        == success(expected, district.sheet_warnings)
     }
-  })
+  }
 }
 
 // Writes an amount as a spreadsheet might, with these marks and at least this many decimal places.
@@ -959,63 +837,31 @@ test "a name can't add a line to a warning, or to the list's flags" {
     == "Ada\u{fffd}Bo's minimum takes their cash to 1.00, above the cash limit."
 }
 
-fn expected_overfilled(model: ModelPlan, limit: Int, unit: Int) -> Text {
-  model.agents
-    .filter(agent => agent.for_minimum > 0 and agent.till_with(0) > limit)
-    .map(agent => overfilled_warning(agent.name, money_text(agent.till_with(0) * unit)))
-    .join("")
-}
-
-// This goes by what each till holds after the whole trip, and not by who has a minimum.
-fn expected_flags(model: ModelPlan, limit: Int, unit: Int) -> Text {
-  var flags = ""
-  for agent in model.agents {
-    till = agent.till_with(-agent.collected)
-    if agent.bundles > 0 and till > limit {
-      cash = money_text(till * unit)
-      flags.add("{agent.name}'s minimum takes their cash to {cash}, above the cash limit.\n")
-    }
-  }
-
-  flags
-}
-
 test "drawn sheets print the model's list and warnings under a cash limit" (seed: u64) {
   var rng = random.new(seed)
-  drawn =
-    rng.sample(names, rng.between(0, names.size)).map(name => random_agent_or_town(edit rng, name))
-  unit = random_unit(edit rng)
-  agents = drawn.map(agent => agent.as_agent(unit))
+  district = random_district(edit rng, random_agent_or_town)
   (loaded, limit, allowed) = (rng.below(20), rng.below(70), rng.below(10))
-  bundle_value = money_text(model_bundle * unit).replace(",", "")
-  command = "agents requests --bundles {loaded} --bundle-value {bundle_value} --explain"
-  cash_limit = " --cash-limit " + money_text(limit * unit).replace(",", "")
+  unit = district.unit
+  options = "--cash-limit {district.amount(limit)} --explain"
 
-  on_machine(() => {
-    write_file("agents", agents_sheet(edit rng, agents).text)
-    write_file("requests", requests_sheet(edit rng, agents).sheet.text)
-    sheet_warnings = run_command(command).stderr
-    for (option, count_deposits) in [("", false), (" --count-deposits", true)] {
-      model = model_plan(drawn, loaded, count_deposits, limit)
-      ran = run_command(command + cash_limit + option)
-      expect CommandResult { ..ran, stdout: unpadded(ran.stdout) } == CommandResult {
-        stdout: expected_list(model, loaded, unit)
-          + expected_flags(model, limit, unit)
-          + expected_awards(model),
-        stderr: sheet_warnings + expected_overfilled(model, limit, unit),
-      }
-    }
+  for (option, count_deposits) in [("", false), ("--count-deposits", true)] {
+    model = model_plan(district.agents, loaded, count_deposits, limit)
+    expect district.run(loaded, "{options} {option}") == success(
+      expected_list(model, loaded, unit)
+        + expected_flags(model, limit, unit)
+        + expected_awards(model),
+      district.sheet_warnings + expected_overfilled(model, limit, unit),
+    )
+  }
 
-    trip = model_trip(drawn, loaded, allowed, limit)
-    ran = run_command("{command}{cash_limit} --collect {allowed}")
-    expect CommandResult { ..ran, stdout: unpadded(ran.stdout) } == CommandResult {
-      stdout: expected_list(trip, loaded, unit, allowed)
-        + expected_flags(trip, limit, unit)
-        + expected_awards(trip)
-        + expected_collections(trip),
-      stderr: sheet_warnings + expected_overfilled(trip, limit, unit),
-    }
-  })
+  trip = model_trip(district.agents, loaded, allowed, limit)
+  expect district.run(loaded, "{options} --collect {allowed}") == success(
+    expected_list(trip, loaded, unit, allowed)
+      + expected_flags(trip, limit, unit)
+      + expected_awards(trip)
+      + expected_collections(trip),
+    district.sheet_warnings + expected_overfilled(trip, limit, unit),
+  )
 }
 
 test "an agent whom the export missed is warned of" {
