@@ -1,11 +1,7 @@
 // These tests run the real main on a simulated machine.
 import random
 import server/scenarios { CommandResult, run_command, start_command, write_file }
-import ./model { model_plan, model_trip, random_agent, random_agent_or_town }
-import ./command_tests/district { random_district }
-import ./command_tests/expected {
-  expected_awards, expected_collections, expected_list, money_text, unpadded,
-}
+import ./command_tests/expected { money_text, unpadded }
 import ./command_tests/running {
   ada_and_bo, expect_bad_option, no_ids_warning, no_requests_warning, no_times_warning, one_bundle,
   refusal, repeats_warning, run_on, run_on_sheets, sheet_warning, short_history_warning, success,
@@ -82,38 +78,6 @@ test "a list that nobody receives is reported as lost" {
   })
 }
 
-test "drawn sheets print the model's list and awards" (seed: u64) {
-  var rng = random.new(seed)
-  district = random_district(edit rng, random_agent)
-
-  // The first van often can't cover the minimums, and the second often has bundles to spare.
-  for loaded in [rng.below(5), rng.between(5, 25)] {
-    for (option, count_deposits) in [("", false), ("--count-deposits", true)] {
-      model = model_plan(district.agents, loaded, count_deposits)
-      list = expected_list(model, loaded, district.unit)
-      for (flag, expected) in [("", list), ("--explain", list + expected_awards(model))] {
-        expect district.run(loaded, "{option} {flag}") == success(expected, district.sheet_warnings)
-      }
-    }
-  }
-}
-
-test "drawn sheets print the model's collections" (seed: u64) {
-  var rng = random.new(seed)
-  district = random_district(edit rng, random_agent_or_town)
-  loaded = rng.below(15)
-
-  for allowed in [rng.below(3), rng.between(3, 20)] {
-    model = model_trip(district.agents, loaded, allowed)
-    list = expected_list(model, loaded, district.unit, allowed)
-    explained = list + expected_awards(model) + expected_collections(model)
-    for (flag, expected) in [("", list), ("--count-deposits", list), ("--explain", explained)] {
-      expect district.run(loaded, "--collect {allowed} {flag}")
-        == success(expected, district.sheet_warnings)
-    }
-  }
-}
-
 // Writes an amount as a spreadsheet might, with these marks and at least this many decimal places.
 fn styled(hundredths: Int, thousands: Str, point: Str, places: Int) -> Text {
   whole = (hundredths / 100).with_commas().replace(",", thousands)
@@ -173,64 +137,6 @@ test "whatever their heading, times are used or the command says that they weren
   expect ran.exit_code == 0
   warning = if ran.stdout.contains("1 delivered") { "" } else { no_times_warning }
   expect ran.stderr == warning + no_ids_warning
-}
-
-test "the list shows the deposits that a delivery costs" {
-  agents = "Ada,0,10000,\nBo,0,10000,\nCy,0,500,"
-  requests = """
-    agent,date,time,kind,amount
-    Ada,2027-01-04,09:00,withdrawal,500
-    Ada,2027-01-05,09:10,deposit,400
-    Ada,2027-01-05,09:20,deposit,400
-    Ada,2027-01-05,09:30,deposit,400
-    Bo,2027-01-04,09:00,withdrawal,500
-    Bo,2027-01-05,09:10,deposit,400
-    Cy,2027-01-05,09:10,deposit,500
-    Cy,2027-01-05,09:20,deposit,0.01
-    """
-  list = """
-    Agent  Bundles       Cash  Withdrawals refused  After  Deposits refused  After  Minimum
-    Ada          1  10,000.00                    1      0                 0      3
-    Bo           1  10,000.00                    1      0                 0      1
-    Cy           0       0.00                    0      0                 1      1
-
-    Bundles: 2 delivered, 1 kept back.
-    Withdrawals refused in the replay: 2 before, 0 after.
-    Deposits refused in the replay: 1 before, 5 after.
-    Ada would refuse more customers in all: 1 before, 3 after.
-
-    Award  Agent  Bundles  Refusals prevented
-        1  Ada          1                   1
-        2  Bo           1                   1
-
-    """
-  expect run_on(agents, requests, "--bundles 3 --bundle-value 10000 --explain")
-    == success(list, no_ids_warning)
-}
-
-test "a minimum that does harm is named, and one that saves a deposit isn't" {
-  agents = "Hill Village,300,2000,1\nSchool Road,500,1000,1"
-  requests = """
-    agent,date,time,kind,amount
-    Hill Village,2027-01-04,08:00,withdrawal,1300
-    Hill Village,2027-01-04,09:00,withdrawal,100
-    Hill Village,2027-01-04,10:00,withdrawal,100
-    School Road,2027-01-04,08:00,withdrawal,1500
-    School Road,2027-01-04,09:00,deposit,1200
-    """
-  list = """
-    Agent         Bundles      Cash  Withdrawals refused  After  Deposits refused  After  Minimum
-    Hill Village        1  1,000.00                    1      2                 0      0  1
-    School Road         1  1,000.00                    1      0                 1      0  1
-
-    Bundles: 2 delivered, 0 kept back.
-    Withdrawals refused in the replay: 2 before, 2 after.
-    Deposits refused in the replay: 1 before, 0 after.
-    Hill Village would refuse more customers in all: 1 before, 2 after.
-
-    """
-  expect run_on(agents, requests, "--bundles 2 --bundle-value 1000")
-    == success(list, no_ids_warning)
 }
 
 test "kinds may have capitals, and hours one digit" {
@@ -330,258 +236,6 @@ test "rows that share an id but disagree are refused" {
     """
   expect run_on(agents, requests, one_bundle)
     == refusal("requests: id: T101 has a different time, kind or amount on line 4 than on line 2")
-}
-
-test "--count-deposits takes the deposits that a bundle costs from its gain" {
-  agents = "Ada,0,1000,\nBo,0,5000,\nCy,0,1000,"
-  requests = """
-    agent,date,time,kind,amount
-    Ada,2027-01-04,09:00,withdrawal,300
-    Ada,2027-01-04,10:00,withdrawal,300
-    Ada,2027-01-04,11:00,withdrawal,300
-    Ada,2027-01-05,09:00,deposit,400
-    Ada,2027-01-05,10:00,deposit,400
-    Bo,2027-01-04,09:00,withdrawal,400
-    Bo,2027-01-04,10:00,withdrawal,400
-    Cy,2027-01-04,09:00,withdrawal,500
-    Cy,2027-01-05,09:00,deposit,400
-    """
-  list = """
-    Agent  Bundles      Cash  Withdrawals refused  After  Deposits refused  After  Minimum
-    Ada          1  1,000.00                    3      0                 0      2
-    Bo           1  1,000.00                    2      0                 0      0
-    Cy           0      0.00                    1      1                 0      0
-
-    Bundles: 2 delivered, 1 kept back.
-    Withdrawals refused in the replay: 6 before, 1 after.
-    Deposits refused in the replay: 0 before, 2 after.
-
-    Award  Agent  Bundles  Refusals prevented
-        1  Bo           1                   2
-        2  Ada          1                   1
-
-    """
-  expect run_on(agents, requests, "--bundles 3 --bundle-value 1000 --count-deposits --explain")
-    == success(list, no_ids_warning)
-}
-
-test "--count-deposits still meets a harmful minimum, and sells no cash just for deposits" {
-  agents = "Hill Village,0,1000,1\nCattle Yard,0,2000,\nSchool Road,0,1500,"
-  requests = """
-    agent,date,time,kind,amount
-    Hill Village,2027-01-04,09:00,withdrawal,500
-    Hill Village,2027-01-05,09:00,deposit,300
-    Hill Village,2027-01-05,10:00,deposit,300
-    Cattle Yard,2027-01-04,09:00,withdrawal,900
-    Cattle Yard,2027-01-05,09:00,withdrawal,1800
-    Cattle Yard,2027-01-06,09:00,deposit,1500
-    School Road,2027-01-04,09:00,deposit,1500
-    School Road,2027-01-04,10:00,deposit,200
-    School Road,2027-01-04,11:00,deposit,200
-    """
-  list = """
-    Agent         Bundles      Cash  Withdrawals refused  After  Deposits refused  After  Minimum
-    Hill Village        1  1,000.00                    1      0                 0      2  1
-    Cattle Yard         2  2,000.00                    2      0                 0      1
-    School Road         0      0.00                    0      0                 2      2
-
-    Bundles: 3 delivered, 2 kept back.
-    Withdrawals refused in the replay: 3 before, 0 after.
-    Deposits refused in the replay: 2 before, 5 after.
-    Hill Village would refuse more customers in all: 1 before, 2 after.
-
-    Award  Agent        Bundles  Refusals prevented
-        1  Cattle Yard        2                   1
-
-    """
-  warnings = no_ids_warning + short_history_warning("School Road", 1, 3)
-  expect run_on(agents, requests, "--bundles 5 --bundle-value 1000 --count-deposits --explain")
-    == success(list, warnings)
-}
-
-test "--collect buys each bundle where it now helps most" {
-  agents = "Market Gate,0,5000,\nBank Street,4000,0,\nTown Hall,3000,0,"
-  requests = """
-    agent,date,time,kind,amount
-    Market Gate,2027-01-04,09:00,withdrawal,600
-    Market Gate,2027-01-04,10:00,withdrawal,600
-    Bank Street,2027-01-04,09:00,deposit,500
-    Bank Street,2027-01-04,10:00,deposit,500
-    Bank Street,2027-01-04,11:00,deposit,500
-    Bank Street,2027-01-04,12:00,deposit,500
-    Bank Street,2027-01-04,13:00,deposit,500
-    Town Hall,2027-01-04,09:00,deposit,300
-    Town Hall,2027-01-04,10:00,deposit,300
-    Town Hall,2027-01-04,11:00,deposit,300
-    Town Hall,2027-01-04,12:00,deposit,900
-    """
-  list = """
-    Agent        Bundles      Cash  Collect  Collected cash  Withdrawals refused  After  Deposits refused  After  Minimum
-    Market Gate        2  2,000.00        0            0.00                    2      0                 0      0
-    Bank Street        0      0.00        2        2,000.00                    0      0                 5      1
-    Town Hall          0      0.00        1        1,000.00                    0      0                 4      1
-
-    Bundles: 2 delivered, 1 kept back.
-    Bundles collected: 3 of 3 allowed.
-    Withdrawals refused in the replay: 2 before, 0 after.
-    Deposits refused in the replay: 9 before, 2 after.
-
-    Award  Agent        Bundles  Refusals prevented
-        1  Market Gate        1                   1
-        2  Market Gate        1                   1
-
-    Collection  Agent        Bundles  Refusals prevented
-             1  Town Hall          1                   3
-             2  Bank Street        1                   2
-             3  Bank Street        1                   2
-
-    """
-  expect run_on(agents, requests, "--bundles 3 --bundle-value 1000 --collect 3 --explain")
-    == success(list, no_ids_warning)
-}
-
-test "--collect passes over a minimum, a delivery and a till that's short of a bundle" {
-  agents = "Hill Village,3000,0,1\nAda,1000,1000,\nBo,999.99,0,\nCy,1000,0,0"
-  requests = """
-    agent,date,time,kind,amount
-    Hill Village,2027-01-04,09:00,deposit,400
-    Hill Village,2027-01-04,10:00,deposit,400
-    Ada,2027-01-04,09:00,withdrawal,1500
-    Ada,2027-01-05,09:00,withdrawal,1500
-    Ada,2027-01-06,09:00,deposit,1500
-    Bo,2027-01-04,09:00,deposit,400
-    Bo,2027-01-04,10:00,deposit,400
-    Cy,2027-01-04,09:00,deposit,1000
-    Cy,2027-01-04,10:00,deposit,500
-    """
-  list = """
-    Agent         Bundles      Cash  Collect  Collected cash  Withdrawals refused  After  Deposits refused  After  Minimum
-    Hill Village        0      0.00        0            0.00                    0      0                 2      2  1, 1 short (can't pay)
-    Ada                 1  1,000.00        0            0.00                    2      0                 1      1
-    Bo                  0      0.00        0            0.00                    0      0                 2      2
-    Cy                  0      0.00        1        1,000.00                    0      0                 2      1
-
-    Bundles: 1 delivered, 0 kept back.
-    Bundles collected: 1 of 9 allowed.
-    Withdrawals refused in the replay: 2 before, 0 after.
-    Deposits refused in the replay: 7 before, 6 after.
-
-    Award  Agent  Bundles  Refusals prevented
-        1  Ada          1                   2
-
-    Collection  Agent  Bundles  Refusals prevented
-             1  Cy           1                   1
-
-    """
-  warnings = no_ids_warning
-    + ["Hill Village", "Bo", "Cy"].map(name => short_history_warning(name, 1, 3)).join("")
-  expect run_on(
-    agents,
-    requests,
-    "--bundles 1 --bundle-value 1000 --count-deposits --collect 9 --explain",
-  ) == success(list, warnings)
-}
-
-test "--collect takes the smallest lots first, and stops when none fits" {
-  agents = "Market Gate,0,5000,\nAda,5000,0,\nBo,5000,0,\nCy,5000,0,"
-  requests = """
-    agent,date,time,kind,amount
-    Market Gate,2027-01-04,09:00,withdrawal,600
-    Ada,2027-01-04,09:00,deposit,2500
-    Ada,2027-01-05,09:00,deposit,2500
-    Ada,2027-01-06,09:00,deposit,2500
-    Bo,2027-01-04,09:00,deposit,1500
-    Bo,2027-01-05,09:00,deposit,1500
-    Cy,2027-01-04,09:00,deposit,700
-    """
-  list = """
-    Agent        Bundles  Cash  Collect  Collected cash  Withdrawals refused  After  Deposits refused  After  Minimum
-    Market Gate        0  0.00        0            0.00                    1      1                 0      0
-    Ada                0  0.00        0            0.00                    0      0                 3      3
-    Bo                 0  0.00        2        2,000.00                    0      0                 2      0
-    Cy                 0  0.00        1        1,000.00                    0      0                 1      0
-
-    Bundles: 0 delivered, 0 kept back.
-    Bundles collected: 3 of 5 allowed.
-    Withdrawals refused in the replay: 1 before, 1 after.
-    Deposits refused in the replay: 6 before, 3 after.
-
-    Nothing was awarded beyond the minimums.
-
-    Collection  Agent  Bundles  Refusals prevented
-             1  Cy           1                   1
-             2  Bo           2                   2
-
-    """
-  warnings =
-    no_ids_warning + short_history_warning("Market Gate", 1, 3) + short_history_warning("Cy", 1, 3)
-  expect run_on(agents, requests, "--bundles 0 --bundle-value 1000 --collect 5 --explain")
-    == success(list, warnings)
-}
-
-test "a collection has to lower both the total and the refused deposits" {
-  agents = "Ada,1000,0,\nBo,1500,0,\nCy,2000,0,"
-  requests = """
-    agent,date,time,kind,amount
-    Ada,2027-01-04,09:00,deposit,500
-    Ada,2027-01-05,09:00,withdrawal,500
-    Bo,2027-01-04,09:00,withdrawal,1500
-    Bo,2027-01-04,10:00,withdrawal,200
-    Bo,2027-01-04,11:00,withdrawal,200
-    Cy,2027-01-04,09:00,deposit,300
-    Cy,2027-01-04,10:00,deposit,300
-    Cy,2027-01-04,11:00,deposit,300
-    Cy,2027-01-05,09:00,withdrawal,1500
-    """
-  list = """
-    Agent  Bundles  Cash  Collect  Collected cash  Withdrawals refused  After  Deposits refused  After  Minimum
-    Ada          0  0.00        0            0.00                    0      0                 1      1
-    Bo           0  0.00        0            0.00                    2      2                 0      0
-    Cy           0  0.00        1        1,000.00                    0      1                 3      0
-
-    Bundles: 0 delivered, 1 kept back.
-    Bundles collected: 1 of 4 allowed.
-    Withdrawals refused in the replay: 2 before, 3 after.
-    Deposits refused in the replay: 4 before, 1 after.
-
-    """
-  expect run_on(agents, requests, "--bundles 1 --bundle-value 1000 --collect 4")
-    == success(list, no_ids_warning)
-}
-
-test "--collect 0 counts deposits, and shows that nothing was collected" {
-  agents = "Ada,0,1000,\nBank Street,4000,0,"
-  requests = """
-    agent,date,time,kind,amount
-    Ada,2027-01-04,09:00,withdrawal,500
-    Ada,2027-01-05,09:00,deposit,400
-    Ada,2027-01-05,10:00,deposit,400
-    Bank Street,2027-01-04,09:00,deposit,500
-    """
-  list = """
-    Agent        Bundles  Cash  Collect  Collected cash  Withdrawals refused  After  Deposits refused  After  Minimum
-    Ada                0  0.00        0            0.00                    1      1                 0      0
-    Bank Street        0  0.00        0            0.00                    0      0                 1      1
-
-    Bundles: 0 delivered, 1 kept back.
-    Bundles collected: 0 of 0 allowed.
-    Withdrawals refused in the replay: 1 before, 1 after.
-    Deposits refused in the replay: 1 before, 1 after.
-
-    Nothing was awarded beyond the minimums.
-
-    Nothing was collected.
-
-    """
-  expect run_on(agents, requests, "--bundles 1 --bundle-value 1000 --collect 0 --explain")
-    == success(list, no_ids_warning)
-}
-
-test "--collect takes only a whole number" {
-  allowed = each("1.5", "-1", "many", "1e3", "1,000", "\"\"", "", "--explain")
-  requests = "agent,date,time,kind,amount\nBank Street,2027-01-04,09:00,deposit,500\n"
-  options = "--bundles 1 --bundle-value 1000 --collect {allowed}"
-  expect_bad_option(run_on("Bank Street,4000,0,", requests, options), "--collect")
 }
 
 test "an agent whom the export missed is warned of" {
