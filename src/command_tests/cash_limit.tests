@@ -178,6 +178,41 @@ test "all of a lot has to fit under --cash-limit, and a minimum takes up room" {
     == success(list, no_ids_warning)
 }
 
+test "a lot has to fit both the balance and --cash-limit, to the cent" {
+  agents = "Ada,125,9000,\nBo,125,500.99,\nCy,125.01,9000,"
+  requests = """
+    agent,date,time,kind,amount
+    Bo,2027-01-04,09:00,withdrawal,375
+    Bo,2027-01-04,10:00,withdrawal,25
+    Bo,2027-01-04,11:00,withdrawal,25
+    Bo,2027-01-04,12:00,withdrawal,25
+    Cy,2027-01-04,09:00,withdrawal,375
+    Cy,2027-01-04,10:00,withdrawal,25
+    Cy,2027-01-04,11:00,withdrawal,25
+    Cy,2027-01-04,12:00,withdrawal,25
+    Ada,2027-01-04,09:00,withdrawal,375
+    Ada,2027-01-04,10:00,withdrawal,25
+    Ada,2027-01-04,11:00,withdrawal,25
+    Ada,2027-01-04,12:00,withdrawal,25
+    """
+  list = """
+    Agent  Bundles    Cash  Withdrawals refused  After  Deposits refused  After  Minimum
+    Ada          2  501.00                    1      0                 0      0
+    Bo           0    0.00                    1      1                 0      0
+    Cy           0    0.00                    1      1                 0      0
+
+    Bundles: 2 delivered, 4 kept back.
+    Withdrawals refused in the replay: 3 before, 2 after.
+    Deposits refused in the replay: 0 before, 0 after.
+
+    Award  Agent  Bundles  Refusals prevented
+        1  Ada          2                   1
+
+    """
+  options = "--bundles 6 --bundle-value 250.50 --cash-limit 626 --explain"
+  expect run_on(agents, requests, options) == success(list, no_ids_warning)
+}
+
 test "--cash-limit neither causes a collection nor stops one" {
   agents = "Ada,0,9000,\nBo,6000,0,\nCy,8000,5000,\nDi,2000,1000,"
   requests = """

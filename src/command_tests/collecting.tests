@@ -158,6 +158,39 @@ test "a collection has to lower both the total and the refused deposits" {
     == success(list, no_ids_warning)
 }
 
+test "a van that's short of the minimums still collects, and a tie goes to the first agent" {
+  agents = "Hill,0,3500,5\nLake,0,9000,1\nRidge,0,9000,3\nTown,2000,0,\nBank,2000,0,"
+  requests = """
+    agent,date,time,kind,amount
+    Hill,2027-01-04,09:00,withdrawal,2500
+    Lake,2027-01-04,09:00,withdrawal,900
+    Ridge,2027-01-04,09:00,withdrawal,1500
+    Bank,2027-01-04,09:00,deposit,600
+    Town,2027-01-04,09:00,deposit,600
+    """
+  list = """
+    Agent  Bundles      Cash  Collect  Collected cash  Withdrawals refused  After  Deposits refused  After  Minimum
+    Hill         2  2,000.00        0            0.00                    1      1                 0      0  5, 2 short (can't pay), 1 short (van empty)
+    Lake         1  1,000.00        0            0.00                    1      0                 0      0  1
+    Ridge        1  1,000.00        0            0.00                    1      1                 0      0  3, 2 short (van empty)
+    Town         0      0.00        1        1,000.00                    0      0                 1      0
+    Bank         0      0.00        0            0.00                    0      0                 1      1
+
+    Bundles: 4 delivered, 0 kept back.
+    Bundles collected: 1 of 1 allowed.
+    Withdrawals refused in the replay: 3 before, 2 after.
+    Deposits refused in the replay: 2 before, 1 after.
+
+    Nothing was awarded beyond the minimums.
+
+    Collection  Agent  Bundles  Refusals prevented
+             1  Town         1                   1
+
+    """
+  options = "--bundles 4 --bundle-value 1000 --collect 1 --explain"
+  expect run_on(agents, requests, options) == success(list, no_ids_warning)
+}
+
 test "--collect 0 counts deposits, and shows that nothing was collected" {
   agents = "Ada,0,1000,\nBank Street,4000,0,"
   requests = """
@@ -184,6 +217,24 @@ test "--collect 0 counts deposits, and shows that nothing was collected" {
     """
   expect run_on(agents, requests, "--bundles 1 --bundle-value 1000 --collect 0 --explain")
     == success(list, no_ids_warning)
+}
+
+test "a trip with no agents still has the columns and lines for collecting" {
+  list = """
+    Agent  Bundles  Cash  Collect  Collected cash  Withdrawals refused  After  Deposits refused  After  Minimum
+
+    Bundles: 0 delivered, 2 kept back.
+    Bundles collected: 0 of 3 allowed.
+    Withdrawals refused in the replay: 0 before, 0 after.
+    Deposits refused in the replay: 0 before, 0 after.
+
+    Nothing was awarded beyond the minimums.
+
+    Nothing was collected.
+
+    """
+  options = "--bundles 2 --bundle-value 1000 --collect 3 --cash-limit 0 --explain"
+  expect run_on("", "agent,date,time,kind,amount\n", options) == success(list, no_ids_warning)
 }
 
 test "--collect takes only a whole number" {

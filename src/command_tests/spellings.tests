@@ -1,10 +1,90 @@
-// How a sheet's headings, times, kinds and amounts may be written.
+// How a sheet's headings, dates, times, kinds and amounts may be written.
 import random
 import server/scenarios { CommandResult }
 import ./expected { money_text, unpadded }
-import ./running { no_ids_warning, no_times_warning, one_bundle, refusal, run_on, success }
+import ./running {
+  no_ids_warning, no_times_warning, one_bundle, refusal, run_on, run_on_sheets, success,
+}
 
 with scenarios
+
+test "sheets are read as a spreadsheet saves them, with their columns in any order" {
+  agents = "\u{feff}Phone, Minimum,Balance,AGENT,Cash\r\n"
+    + "1,,5000,\"Ada, Ltd\",0\r\n"
+    + ",,,,\r\n"
+    + "2,0,5000, Bo ,0\r\n"
+  requests = "Amount,Kind,Date,Agent\r\n"
+    + "500,deposit,2027-01-04,\"ADA, LTD\"\r\n"
+    + "500,withdrawal,2027-01-04,bo\r\n"
+    + "500,withdrawal,2027-01-04,\"Ada, Ltd\"\r\n"
+    + "500,deposit,2027-01-04,Bo\r\n"
+  list = """
+    Agent     Bundles      Cash  Withdrawals refused  After  Deposits refused  After  Minimum
+    Ada, Ltd        0      0.00                    0      0                 0      0
+    Bo              1  1,000.00                    1      0                 0      0
+
+    Bundles: 1 delivered, 1 kept back.
+    Withdrawals refused in the replay: 1 before, 0 after.
+    Deposits refused in the replay: 0 before, 0 after.
+
+    """
+  expect run_on_sheets(agents, requests, "--bundles 2 --bundle-value 1000")
+    == success(list, no_times_warning + no_ids_warning)
+}
+
+test "a misspelled heading is refused, even if there are no rows" {
+  expect run_on_sheets("agent,cash,balance,minimun\n", "agent,date,time,kind,amount\n", one_bundle)
+    == refusal("agents: minimum: is missing, on line 1")
+}
+
+test "a blank line counts toward the line that a refusal gives" {
+  requests = """
+    agent,date,time,kind,amount
+    Ada,2027-01-04,09:00,withdrawal,500
+
+    Cy,2027-01-04,09:00,withdrawal,500
+    """
+  expect run_on("Ada,0,9000,", requests, one_bundle)
+    == refusal("requests: agent: Cy isn't in the list of agents, on line 4")
+}
+
+test "a date is the same day with midnight or a time zone after it" {
+  agents = "Ada,500,9000,"
+  requests = """
+    agent,date,time,kind,amount
+    Ada,2027-01-04,09:00,withdrawal,500
+    Ada,2027-01-04 00:00:00,10:00,withdrawal,500
+    Ada,2027-01-04 0:00:00,11:00,withdrawal,500
+    Ada,2027-01-04T00:00:00,12:00,withdrawal,500
+    Ada,2027-01-04T0:00:00.000,13:00,withdrawal,500
+    Ada,2027-01-04Z,14:00,withdrawal,500
+    """
+  list = """
+    Agent  Bundles      Cash  Withdrawals refused  After  Deposits refused  After  Minimum
+    Ada          2  2,000.00                    5      1                 0      0
+
+    Bundles: 2 delivered, 0 kept back.
+    Withdrawals refused in the replay: 5 before, 1 after.
+    Deposits refused in the replay: 0 before, 0 after.
+
+    Award  Agent  Bundles  Refusals prevented
+        1  Ada          1                   2
+        2  Ada          1                   2
+
+    """
+  options = "--bundles 2 --bundle-value 1000 --explain"
+  expect run_on(agents, requests, options) == success(list, no_ids_warning)
+}
+
+test "a date with any other time after it is refused" {
+  requests = """
+    agent,date,time,kind,amount
+    Ada,2027-01-04,09:00,withdrawal,500
+    Ada,2027-01-04 10:00:00,10:00,withdrawal,500
+    """
+  expect run_on("Ada,0,9000,", requests, one_bundle)
+    == refusal("requests: date: must be a date, such as 2026-01-02, on line 3")
+}
 
 test "kinds may have capitals, and hours one digit" {
   agents = "Ada,0,5000,"
