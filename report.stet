@@ -3,39 +3,47 @@
 pub module
 
 import unicode
-import ./kiosk_cash { Award, Delivery, Plan, Till, Trip }
+import ./kiosk_cash { Award, Delivery, Money, Pickup, Plan, Refused, Till, Trip }
+
+// One agent's figures. A plan's list and a trip's have the same rows, and show different columns.
+data Row {
+  delivery: Delivery,
+  collected: Int,
+  collected_cash: Money,
+  before: Refused,
+  after: Refused,  // with all that the list shows, whether delivered or collected
+}
+
+table Column         | heading: Str          | align: unicode.Align | is_for_trips_only: Bool {
+  agent              | "Agent"               | :left                | false
+  bundles            | "Bundles"             | :right               | false
+  cash               | "Cash"                | :right               | false
+  collected          | "Collect"             | :right               | true
+  collected_cash     | "Collected cash"      | :right               | true
+  withdrawals_before | "Withdrawals refused" | :right               | false
+  withdrawals_after  | "After"               | :right               | false
+  deposits_before    | "Deposits refused"    | :right               | false
+  deposits_after     | "After"               | :right               | false
+  minimum            | "Minimum"             | :left                | false
+}
 
 // A row for each agent, then the totals, and then the agents who would refuse more customers.
 pub fn delivery_list(plan: Plan) -> Text {
-  list_table(list_rows(plan.deliveries))
+  rows = plan.deliveries.map(delivery_row)
+  list_table(rows, Column.all.filter(column => not column.is_for_trips_only))
     + "\n"
     + bundle_totals(plan)
-    + refusal_totals(plan.deliveries)
+    + refusal_totals(rows)
 }
 
 // The same list with the bundles collected, which the counts under After include.
 pub fn trip_list(trip: Trip) -> Text {
-  visits = List.filled_by(trip.pickups.size, i => Delivery {
-    ..trip.plan.deliveries[i],
-    refused_after: trip.pickups[i].refused_after,
-    deposits_refused_after: trip.pickups[i].deposits_refused_after,
-  })
-
-  var added: List<List<Text>> = [["Collect", "Collected cash"]]
-  for pickup in trip.pickups {
-    added.push(["{pickup.bundles}", pickup.cash.text().with_commas()])
-  }
-
-  after_cash = 3
-  var rows = list_rows(visits)
-  for i, edit row in rows { row = row[..after_cash] + added[i] + row[after_cash..] }
-
-  collected = trip.pickups.sum(pickup => pickup.bundles)
-  list_table(rows)
+  rows = List.filled_by(trip.pickups.size, i => trip_row(trip.plan.deliveries[i], trip.pickups[i]))
+  list_table(rows, Column.all)
     + "\n"
     + bundle_totals(trip.plan)
-    + "Bundles collected: {collected} of {trip.allowed} allowed.\n"
-    + refusal_totals(visits)
+    + "Bundles collected: {rows.sum(row => row.collected)} of {trip.allowed} allowed.\n"
+    + refusal_totals(rows)
 }
 
 // A line for each of the plan's `overfilled_tills`, to put at the end of either list.
@@ -63,41 +71,50 @@ pub fn trip_explanation(trip: Trip) -> Text {
   awards + lots_table("Collection", trip.collections, trip.plan)
 }
 
-fn list_rows(deliveries: [Delivery]) -> List<List<Text>> {
-  var rows: List<List<Text>> = [
-    [
-      "Agent",
-      "Bundles",
-      "Cash",
-      "Withdrawals refused",
-      "After",
-      "Deposits refused",
-      "After",
-      "Minimum",
-    ],
-  ]
-
-  for delivery in deliveries {
-    rows.push([
-      delivery.agent,
-      "{delivery.bundles}",
-      delivery.cash.text().with_commas(),
-      "{delivery.refused_before}",
-      "{delivery.refused_after}",
-      "{delivery.deposits_refused_before}",
-      "{delivery.deposits_refused_after}",
-      minimum_note(delivery),
-    ])
+fn delivery_row(delivery: Delivery) -> Row {
+  Row {
+    delivery,
+    collected: 0,
+    collected_cash: 0,
+    before: Refused {
+      withdrawals: delivery.refused_before,
+      deposits: delivery.deposits_refused_before,
+    },
+    after: Refused {
+      withdrawals: delivery.refused_after,
+      deposits: delivery.deposits_refused_after,
+    },
   }
-
-  rows
 }
 
-// Every column between the name and the minimum holds a figure.
-fn list_table(rows: [List<Text>]) -> Text {
-  var alignments: List<unicode.Align> = [:left]
-  alignments.grow_to(rows[0].size - 1, :right)
-  unicode.format_table(rows, alignments)
+fn trip_row(delivery: Delivery, pickup: Pickup) -> Row {
+  Row {
+    ..delivery_row(delivery),
+    collected: pickup.bundles,
+    collected_cash: pickup.cash,
+    after: Refused { withdrawals: pickup.refused_after, deposits: pickup.deposits_refused_after },
+  }
+}
+
+fn Row.cell(self, column: Column) -> Text {
+  match column {
+    :agent => @delivery.agent
+    :bundles => "{@delivery.bundles}"
+    :cash => @delivery.cash.text().with_commas()
+    :collected => "{@collected}"
+    :collected_cash => @collected_cash.text().with_commas()
+    :withdrawals_before => "{@before.withdrawals}"
+    :withdrawals_after => "{@after.withdrawals}"
+    :deposits_before => "{@before.deposits}"
+    :deposits_after => "{@after.deposits}"
+    :minimum => minimum_note(@delivery)
+  }
+}
+
+fn list_table(rows: [Row], columns: [Column]) -> Text {
+  var cells: List<List<Text>> = [columns.map(column => "{column.heading}")]
+  for row in rows { cells.push(columns.map(column => row.cell(column))) }
+  unicode.format_table(cells, columns.map(column => column.align))
 }
 
 fn lots_table(heading: Str, awards: [Award], plan: Plan) -> Text {
@@ -126,22 +143,23 @@ fn bundle_totals(plan: Plan) -> Text {
   "Bundles: {delivered} delivered, {plan.kept_back} kept back.\n"
 }
 
-fn refusal_totals(deliveries: [Delivery]) -> Text {
-  before = deliveries.sum(delivery => delivery.refused_before)
-  after = deliveries.sum(delivery => delivery.refused_after)
-  deposits_before = deliveries.sum(delivery => delivery.deposits_refused_before)
-  deposits_after = deliveries.sum(delivery => delivery.deposits_refused_after)
-  "Withdrawals refused in the replay: {before} before, {after} after.\n"
+fn refusal_totals(rows: [Row]) -> Text {
+  withdrawals_before = rows.sum(row => row.before.withdrawals)
+  withdrawals_after = rows.sum(row => row.after.withdrawals)
+  deposits_before = rows.sum(row => row.before.deposits)
+  deposits_after = rows.sum(row => row.after.deposits)
+  "Withdrawals refused in the replay: {withdrawals_before} before, {withdrawals_after} after.\n"
     + "Deposits refused in the replay: {deposits_before} before, {deposits_after} after.\n"
-    + deliveries.map(harm_note).join("")
+    + rows.map(harm_note).join("")
 }
 
-fn harm_note(delivery: Delivery) -> Text {
-  before = delivery.refused_before + delivery.deposits_refused_before
-  after = delivery.refused_after + delivery.deposits_refused_after
+fn harm_note(row: Row) -> Text {
+  before = row.before.total()
+  after = row.after.total()
   if after <= before { return "" }
 
-  safe_line("{delivery.agent} would refuse more customers in all: {before} before, {after} after.")
+  name = row.delivery.agent
+  safe_line("{name} would refuse more customers in all: {before} before, {after} after.")
 }
 
 // As a table of one cell, a note has its name made safe to print just as it is in the list.
