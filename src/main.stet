@@ -3,7 +3,7 @@
 import cli
 import io
 import system
-import ../kiosk_cash { Agent, Amount, Plan, Van }
+import ../kiosk_cash { Agent, Plan, Till, Trip, Van }
 import ../report
 import ../sheets { AgentsSheet, RequestsSheet }
 import ./written { WrittenAmount }
@@ -88,9 +88,40 @@ fn read_sheet<E: Shown>(path: Path, parse: fn(Str) -> List<Agent> fails E) -> Li
   parse(sheet) catch e { fail InputError { message: "{path}: {e}" } }
 }
 
-// Warns of each till that a minimum takes above the limit, and returns the list's lines for them.
-fn flag_overfilled_tills(agents: [Agent], plan: Plan, cash_limit: Amount?) -> Text {
-  tills = kiosk_cash.overfilled_tills(agents, plan, cash_limit)
+// The van only delivers, unless it's given --collect.
+type Outcome = deliveries(Plan) | trip(Trip)
+
+fn outcome_for(agents: [Agent], options: Options) -> Outcome {
+  van = Van { bundles: options.bundles, bundle_value: options.bundle_value.value }
+  cash_limit = options.cash_limit?.value
+  match options.collect {
+    some(allowed) => :trip(kiosk_cash.plan_trip(agents, van, allowed, cash_limit))
+    none => :deliveries(kiosk_cash.plan(agents, van, options.count_deposits, cash_limit))
+  }
+}
+
+fn Outcome.plan(self) -> read Plan {
+  match self {
+    :deliveries(plan) => plan
+    :trip(trip) => trip.plan
+  }
+}
+
+fn Outcome.list(self) -> Text {
+  match self {
+    :deliveries(plan) => report.delivery_list(plan)
+    :trip(trip) => report.trip_list(trip)
+  }
+}
+
+fn Outcome.explanation(self) -> Text {
+  match self {
+    :deliveries(plan) => report.explanation(plan)
+    :trip(trip) => report.trip_explanation(trip)
+  }
+}
+
+fn warn_of_overfilled_tills(agents: [Agent], tills: [Till]) {
   for till in tills {
     name = system.unquoted_line(agents[till.agent].name)
     cash = till.cash.text().with_commas()
@@ -98,22 +129,6 @@ fn flag_overfilled_tills(agents: [Agent], plan: Plan, cash_limit: Amount?) -> Te
       "kiosk-cash: warning: {name}'s minimum takes their cash to {cash}, above --cash-limit"
     )
   }
-
-  report.overfilled_notes(plan, tills)
-}
-
-fn output_for(agents: [Agent], options: Options) -> Text {
-  van = Van { bundles: options.bundles, bundle_value: options.bundle_value.value }
-  cash_limit = options.cash_limit?.value
-  if options.collect is some(allowed) {
-    trip = kiosk_cash.plan_trip(agents, van, allowed, cash_limit)
-    list = report.trip_list(trip) + flag_overfilled_tills(agents, trip.plan, cash_limit)
-    return list + if options.explain { "\n" + report.trip_explanation(trip) } else { "" }
-  }
-
-  plan = kiosk_cash.plan(agents, van, options.count_deposits, cash_limit)
-  list = report.delivery_list(plan) + flag_overfilled_tills(agents, plan, cash_limit)
-  list + if options.explain { "\n" + report.explanation(plan) } else { "" }
 }
 
 fn main() -> u8 {
@@ -122,8 +137,15 @@ fn main() -> u8 {
     return io.report(2, "kiosk-cash: {system.unquoted_line(e.message)}")
   }
 
+  outcome = outcome_for(agents, options)
+  overfilled = kiosk_cash.overfilled_tills(agents, outcome.plan(), options.cash_limit?.value)
+  warn_of_overfilled_tills(agents, overfilled)
+
+  var output = outcome.list() + report.overfilled_notes(outcome.plan(), overfilled)
+  if options.explain { output.add("\n" + outcome.explanation()) }
+
   // With `with_stdout` or a print, a closed pipe would end the program with no message.
-  io.write_stdout(output_for(agents, options)) catch e {
+  io.write_stdout(output) catch e {
     return io.report(3, "kiosk-cash: the output is incomplete: {e}")
   }
 
