@@ -133,7 +133,8 @@ pub fn plan(
   // Beyond a minimum, nobody is sold cash that does them no good.
   claim every i, delivery in result.deliveries {
     delivery.bundles == delivery.for_minimum
-      or delivery.refused_after < agents[i].refusals(van.bundle_value, delivery.for_minimum)
+      or delivery.refused_after
+        < agents[i].withdrawal_refusals(van.bundle_value, delivery.for_minimum)
   }
 
   // If deposits count, no cash beyond a minimum costs as many customers as it saves.
@@ -338,8 +339,8 @@ spec fn describes(delivery: Delivery, agent: Agent, bundle: BundleValue) -> Bool
     and cannot_pay == max(agent.minimum - agent.affordable(bundle), 0)
     and van_empty >= 0
     and delivery.for_minimum + cannot_pay + van_empty == agent.minimum
-    and delivery.refused_before == agent.refusals(bundle, 0)
-    and delivery.refused_after == agent.refusals(bundle, delivery.bundles)
+    and delivery.refused_before == agent.withdrawal_refusals(bundle, 0)
+    and delivery.refused_after == agent.withdrawal_refusals(bundle, delivery.bundles)
     and delivery.deposits_refused_before == agent.deposit_refusals(bundle, 0)
     and delivery.deposits_refused_after == agent.deposit_refusals(bundle, delivery.bundles)
 }
@@ -350,7 +351,7 @@ spec fn Plan.minimums(self) -> [Int] { @deliveries.map(delivery => delivery.for_
 spec fn describes_pickup(pickup: Pickup, agent: Agent, bundle: BundleValue, given: Int) -> Bool {
   pickup.bundles >= 0
     and pickup.cash.units == pickup.bundles * bundle.units
-    and pickup.refused_after == agent.refusals(bundle, given - pickup.bundles)
+    and pickup.refused_after == agent.withdrawal_refusals(bundle, given - pickup.bundles)
     and pickup.deposits_refused_after == agent.deposit_refusals(bundle, given - pickup.bundles)
 }
 

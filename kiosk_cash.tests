@@ -97,8 +97,8 @@ fn expected_delivery(agent: ModelAgent, unit: Int) -> Delivery {
     cash: Money.units(agent.bundles * model_bundle * unit),
     for_minimum: agent.for_minimum,
     shortfall: Shortfall { cannot_pay: agent.cannot_pay(), van_empty: agent.van_empty() },
-    refused_before: agent.refused_before(),
-    refused_after: agent.refused_with(0),
+    refused_before: agent.withdrawals_before(),
+    refused_after: agent.withdrawals_after(),
     deposits_refused_before: agent.deposits_before(),
     deposits_refused_after: agent.deposits_after(),
   }
@@ -154,7 +154,7 @@ test "trips agree with the model" (seed: u64) {
     expect trip.pickups == model.agents.map(agent => Pickup {
       bundles: agent.collected,
       cash: Money.units(agent.collected * model_bundle * unit),
-      refused_after: agent.refused_with(0),
+      refused_after: agent.withdrawals_after(),
       deposits_refused_after: agent.deposits_after(),
     })
 

@@ -6,7 +6,7 @@ import csv
 import time
 import unicode
 import ./kiosk_cash { Agent, Day, Request }
-import ./src/ledger { Entry, Ledger, Visit }
+import ./src/ledger { Entry, Ledger, CustomerVisit }
 import ./src/written { WrittenAmount, WrittenDate, WrittenKind, WrittenTime }
 
 // The minimum's column is required even if it's empty, so that a misspelled heading can't quietly
@@ -111,7 +111,7 @@ pub fn read_requests_sheet(agents: [Agent], sheet: Str) -> RequestsSheet
       else fail NameError { line, name: row.agent, problem: :unknown }
     [position] = matches else fail NameError { line, name: row.agent, problem: :ambiguous }
     request = Request { kind: row.kind.value, amount: row.amount.value }
-    visit = Visit { date: row.date.value, time: row.time.value, request }
+    visit = CustomerVisit { date: row.date.value, time: row.time.value, request }
 
     // The id isn't a field of the row, since decoding a column that's missing is slow.
     id = unicode.trim_where(reader.get("id") else "", is_id_space)
@@ -140,10 +140,10 @@ pub fn has_ids(sheet: Str) -> Bool fails csv.ParseError { reader_of(sheet).names
 // Unicode doesn't count its two zero-width spaces as white space.
 fn is_id_space(c: Char) -> Bool { c.is_space() or c is '\u{200b}' | '\u{feff}' }
 
-fn requests_of(day: [Visit]) -> Day { day.map(visit => visit.request) }
+fn requests_of(day: [CustomerVisit]) -> Day { day.map(visit => visit.request) }
 
 // Sorts one agent's visits into days.
-fn by_day(visits: [Visit]) -> List<List<Visit>> {
+fn by_day(visits: [CustomerVisit]) -> List<List<CustomerVisit>> {
   spec all = result.flat_map(day => day)
 
   // Each visit lands once. Those with the same time, or with no times, keep the sheet's order.
@@ -169,12 +169,12 @@ fn by_day(visits: [Visit]) -> List<List<Visit>> {
   days
 }
 
-spec fn comes_before(a: Visit, b: Visit) -> Bool {
+spec fn comes_before(a: CustomerVisit, b: CustomerVisit) -> Bool {
   a.date < b.date or (a.date == b.date and a.time < b.time)
 }
 
 // Cutting sorted visits where the date changes leaves them in order, within days and between them.
-proof fn days_are_in_order(visits: [Visit]) {
+proof fn days_are_in_order(visits: [CustomerVisit]) {
   require visits.sorted((a, b) => comes_before(a, b))
   decreases visits.size
 

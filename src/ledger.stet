@@ -2,10 +2,10 @@
 import time
 import ./replay { Request }
 
-pub data Visit { date: time.Date, time: time.TimeOfDay, request: Request }
+pub data CustomerVisit { date: time.Date, time: time.TimeOfDay, request: Request }
 
 // A row of the sheet. Its id is blank if it has none.
-pub data Entry { visit: Visit, id: Text }
+pub data Entry { visit: CustomerVisit, id: Text }
 
 pub data IdError { id: Text, first_line: Int, line: Int }
 
@@ -19,7 +19,7 @@ pub IdError is Shown {
 data First { at: Size, line: Int }
 
 pub type Ledger {
-  pub readonly visits: List<Visit> = [],
+  pub readonly visits: List<CustomerVisit> = [],
   firsts: Map<(time.Date, Text), First> = Map(),
   entries: ProofOnly<List<Entry>> = proof_only([]),  // all that were accepted, repeats included
 }
@@ -79,7 +79,7 @@ pub fn Ledger.add(edit self, entry: Entry, line: Int) -> Bool fails IdError {
 }
 
 // The visits of the entries that repeat no earlier one, in order.
-spec fn counted(entries: [Entry]) -> [Visit] {
+spec fn counted(entries: [Entry]) -> [CustomerVisit] {
   last = entries.last() else return []
   earlier = entries[..entries.size - 1]
   if is_repeat(last, earlier) { counted(earlier) } else { counted(earlier) + [last.visit] }

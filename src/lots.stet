@@ -96,7 +96,7 @@ pub spec fn delivering(count_deposits: Bool, cash_limit: Amount?) -> Goal {
 pub spec fn gain(agent: Agent, bundle: BundleValue, goal: Goal, held: Int, more: Int) -> Int {
   match goal {
     :deliver_for_withdrawals(_) =>
-      agent.refusals(bundle, held) - agent.refusals(bundle, held + more)
+      agent.withdrawal_refusals(bundle, held) - agent.withdrawal_refusals(bundle, held + more)
     :deliver_for_all(_) =>
       agent.all_refusals(bundle, held) - agent.all_refusals(bundle, held + more)
     :collect => agent.all_refusals(bundle, held) - agent.all_refusals(bundle, held - more)
@@ -115,7 +115,7 @@ pub spec fn helps(agent: Agent, bundle: BundleValue, goal: Goal, held: Int, more
     } else {
       held + more <= agent.affordable(bundle)
         and fits(agent, bundle, goal, held + more)
-        and agent.refusals(bundle, held + more) < agent.refusals(bundle, held)
+        and agent.withdrawal_refusals(bundle, held + more) < agent.withdrawal_refusals(bundle, held)
     }
 }
 

@@ -47,14 +47,14 @@ pub fn ModelAgent.turned_away(self, more: Int) -> List<Int> {
   refused
 }
 
-pub fn ModelAgent.refused_with(self, more: Int) -> Int { @turned_away(more).count(x => x < 0) }
-pub fn ModelAgent.refused_before(self) -> Int { @refused_with(@collected - @bundles) }
+fn ModelAgent.withdrawals_with(self, more: Int) -> Int { @turned_away(more).count(x => x < 0) }
+fn ModelAgent.deposits_with(self, more: Int) -> Int { @turned_away(more).count(x => x > 0) }
 
-pub fn ModelAgent.deposits_before(self) -> Int {
-  @turned_away(@collected - @bundles).count(x => x > 0)
-}
-
-pub fn ModelAgent.deposits_after(self) -> Int { @turned_away(0).count(x => x > 0) }
+// The refusals of each kind, before the van comes and after it has left.
+pub fn ModelAgent.withdrawals_before(self) -> Int { @withdrawals_with(@collected - @bundles) }
+pub fn ModelAgent.withdrawals_after(self) -> Int { @withdrawals_with(0) }
+pub fn ModelAgent.deposits_before(self) -> Int { @deposits_with(@collected - @bundles) }
+pub fn ModelAgent.deposits_after(self) -> Int { @deposits_with(0) }
 
 // How many of the minimum's bundles are beyond the balance.
 pub fn ModelAgent.cannot_pay(self) -> Int {
@@ -69,8 +69,8 @@ pub fn ModelAgent.till_with(self, more: Int) -> Int { @cash + (@bundles + more) 
 // What a lot would gain, or 0 if it doesn't fit or doesn't help.
 fn ModelAgent.gain_from_buying(self, lot: Int, count_deposits: Bool, cash_limit: Int?) -> Int {
   if cash_limit is some(limit) and @till_with(lot) > limit { return 0 }
-  if not @can_buy(lot) or @refused_with(lot) >= @refused_with(0) { return 0 }
-  if not count_deposits { return @refused_with(0) - @refused_with(lot) }
+  if not @can_buy(lot) or @withdrawals_with(lot) >= @withdrawals_after() { return 0 }
+  if not count_deposits { return @withdrawals_after() - @withdrawals_with(lot) }
   max(@turned_away(0).size - @turned_away(lot).size, 0)
 }
 
@@ -110,7 +110,7 @@ pub fn model_plan(
 // What collecting a lot would gain, or 0 if it isn't allowed or doesn't help.
 fn ModelAgent.gain_from_selling(self, lot: Int) -> Int {
   if @bundles > 0 or @minimum > 0 or (@collected + lot) * model_bundle > @cash { return 0 }
-  if @turned_away(-lot).count(x => x > 0) >= @deposits_after() { return 0 }
+  if @deposits_with(-lot) >= @deposits_after() { return 0 }
   max(@turned_away(0).size - @turned_away(-lot).size, 0)
 }
 

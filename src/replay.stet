@@ -60,7 +60,7 @@ pub fn Agent.can_trade(self, bundle: BundleValue, bundles: Int) -> Bool {
 // More cash can mean more refusals, since it may let one large withdrawal empty the till.
 pub fn Agent.replay(self, bundle: BundleValue, bundles: Int) -> Refused {
   require @can_trade(bundle, bundles)
-  claim result.withdrawals == @refusals(bundle, bundles)
+  claim result.withdrawals == @withdrawal_refusals(bundle, bundles)
   claim result.deposits == @deposit_refusals(bundle, bundles)
 
   top_up = bundle * bundles
@@ -82,7 +82,7 @@ pub fn too_many_refusals() -> never { panic("an agent has 2^63 or more refused r
 fn replay_day(opening_cash: Money, opening_balance: Money, day: [Request]) -> Refused {
   require opening_cash >= 0 and opening_balance >= 0
   spec funds = opening_cash.units + opening_balance.units
-  claim result.withdrawals == refused_in(opening_cash.units, funds, day)
+  claim result.withdrawals == withdrawals_refused_in(opening_cash.units, funds, day)
   claim result.deposits == deposits_refused_in(opening_cash.units, funds, day)
 
   var cash = opening_cash, balance = opening_balance, withdrawals = 0, deposits = 0
@@ -110,7 +110,7 @@ internal fn Agent.leeway(self, bundle: BundleValue, bundles: Int) -> Leeway {
   require @can_trade(bundle, bundles)
   claim 0 <= result.down <= 1 << 61 and 0 <= result.up <= 1 << 61
   claim every other in bundles - result.down..=bundles + result.up {
-    @refusals(bundle, other) == @refusals(bundle, bundles)
+    @withdrawal_refusals(bundle, other) == @withdrawal_refusals(bundle, bundles)
       and @deposit_refusals(bundle, other) == @deposit_refusals(bundle, bundles)
   }
 
@@ -128,7 +128,7 @@ internal fn Agent.leeway(self, bundle: BundleValue, bundles: Int) -> Leeway {
   }
 
   prove every other in bundles - down / bundle.units..=bundles + up / bundle.units {
-    @refusals(bundle, other) == @refusals(bundle, bundles)
+    @withdrawal_refusals(bundle, other) == @withdrawal_refusals(bundle, bundles)
       and @deposit_refusals(bundle, other) == @deposit_refusals(bundle, bundles)
   } by {
     totals_alike(opening, @cash.units + other * bundle.units, funds, @days)
@@ -170,14 +170,14 @@ fn day_leeway(opening: Int, funds: Int, day: [Request]) -> Leeway {
 }
 
 spec fn refuses_alike(opening: Int, other: Int, funds: Int, day: [Request]) -> Bool {
-  refused_in(other, funds, day) == refused_in(opening, funds, day)
+  withdrawals_refused_in(other, funds, day) == withdrawals_refused_in(opening, funds, day)
     and deposits_refused_in(other, funds, day) == deposits_refused_in(opening, funds, day)
 }
 
 proof fn totals_alike(opening: Int, other: Int, funds: Int, days: [Day]) {
   require every day in days { refuses_alike(opening, other, funds, day) }
-  claim days.sum(day => refused_in(other, funds, day))
-    == days.sum(day => refused_in(opening, funds, day))
+  claim days.sum(day => withdrawals_refused_in(other, funds, day))
+    == days.sum(day => withdrawals_refused_in(opening, funds, day))
   claim days.sum(day => deposits_refused_in(other, funds, day))
     == days.sum(day => deposits_refused_in(opening, funds, day))
 
@@ -185,11 +185,11 @@ proof fn totals_alike(opening: Int, other: Int, funds: Int, days: [Day]) {
 }
 
 // The withdrawals that `replay` refuses, for claims. Amounts here are in hundredths.
-pub spec fn Agent.refusals(self, bundle: BundleValue, bundles: Int) -> Int {
+pub spec fn Agent.withdrawal_refusals(self, bundle: BundleValue, bundles: Int) -> Int {
   claim result >= 0
 
   opening = @cash.units + bundles * bundle.units
-  @days.sum(day => refused_in(opening, @cash.units + @balance.units, day))
+  @days.sum(day => withdrawals_refused_in(opening, @cash.units + @balance.units, day))
 }
 
 // The deposits that it refuses.
@@ -201,17 +201,24 @@ pub spec fn Agent.deposit_refusals(self, bundle: BundleValue, bundles: Int) -> I
 }
 
 pub spec fn Agent.all_refusals(self, bundle: BundleValue, bundles: Int) -> Int {
-  @refusals(bundle, bundles) + @deposit_refusals(bundle, bundles)
+  @withdrawal_refusals(bundle, bundles) + @deposit_refusals(bundle, bundles)
+}
+
+// Callers' own claims may use this older name, so it stays. It counts only withdrawals.
+pub spec fn Agent.refusals(self, bundle: BundleValue, bundles: Int) -> Int {
+  claim result >= 0
+
+  @withdrawal_refusals(bundle, bundles)
 }
 
 // A withdrawal is refused if it's for more than the cash that the earlier customers left.
-spec fn refused_in(opening: Int, funds: Int, day: [Request]) -> Int {
+spec fn withdrawals_refused_in(opening: Int, funds: Int, day: [Request]) -> Int {
   claim 0 <= result <= day.size
 
   last = day.last() else return 0
   earlier = day[..day.size - 1]
   is_refused = last.kind is :withdrawal and last.amount.units > cash_after(opening, funds, earlier)
-  refused_in(opening, funds, earlier) + if is_refused { 1 } else { 0 }
+  withdrawals_refused_in(opening, funds, earlier) + if is_refused { 1 } else { 0 }
 }
 
 // A deposit is refused if it's for more than the balance, which is the funds that aren't in cash.

@@ -89,3 +89,18 @@ diff - figures <<END
 [2] 0 1 false
 Hill's minimum takes their cash to 7.00, above the cash limit.
 END
+
+# A caller's own claims may count refused withdrawals by either name.
+cat > src/main.stet <<'END'
+import distributor/kiosk_cash { Agent }
+
+fn refused_now(agent: Agent) -> Int {
+  claim result == agent.withdrawal_refusals(100, 0)
+  claim result == agent.refusals(100, 0)
+
+  agent.replay(100, 0).withdrawals
+}
+
+fn main() { Console.print("{refused_now(Agent { name: "Ada", cash: 0, balance: 0 })}") }
+END
+stet prove

@@ -20,8 +20,8 @@ pub fn money_text(hundredths: Int) -> Text {
 }
 
 pub fn expected_list(model: ModelPlan, loaded: Int, unit: Int, allowed: Int? = none) -> Text {
-  before = model.agents.sum(agent => agent.refused_before())
-  after = model.agents.sum(agent => agent.refused_with(0))
+  withdrawals_before = model.agents.sum(agent => agent.withdrawals_before())
+  withdrawals_after = model.agents.sum(agent => agent.withdrawals_after())
   deposits_before = model.agents.sum(agent => agent.deposits_before())
   deposits_after = model.agents.sum(agent => agent.deposits_after())
   collected = model.agents.sum(agent => agent.collected)
@@ -35,7 +35,7 @@ pub fn expected_list(model: ModelPlan, loaded: Int, unit: Int, allowed: Int? = n
     } else {
       ""
     })
-    + "Withdrawals refused in the replay: {before} before, {after} after.\n"
+    + "Withdrawals refused in the replay: {withdrawals_before} before, {withdrawals_after} after.\n"
     + "Deposits refused in the replay: {deposits_before} before, {deposits_after} after.\n"
     + model.agents.map(expected_harm).join("")
 }
@@ -47,7 +47,7 @@ fn expected_row(agent: ModelAgent, unit: Int, is_collecting: Bool) -> Text {
     row.add("|{agent.collected}|{money_text(agent.collected * model_bundle * unit)}")
   }
 
-  row.add("|{agent.refused_before()}|{agent.refused_with(0)}")
+  row.add("|{agent.withdrawals_before()}|{agent.withdrawals_after()}")
   row.add("|{agent.deposits_before()}|{agent.deposits_after()}")
   if agent.minimum > 0 { row.add("|{agent.minimum}") }
   if agent.cannot_pay() > 0 { row.add(", {agent.cannot_pay()} short (can't pay)") }
