@@ -4,9 +4,9 @@
 pub module
 
 import ./src/awards {
-  are_all_best, award, complete_awards_agree, fitting_awards_stay_best, held_after,
+  are_all_best, choose_lots, complete_awards_agree, fitting_awards_stay_best, net_after,
 }
-import ./src/lots { Goal, delivering, nothing_helps }
+import ./src/lots { DeliveryTerms, Goal, nothing_helps }
 import ./src/minimums { deal, is_even }
 import ./src/replay
 
@@ -81,7 +81,7 @@ pub fn plan(
   count_deposits: Bool = false,
   cash_limit: Amount? = none,
 ) -> Plan {
-  spec wanted = delivering(count_deposits, cash_limit)
+  spec wanted = Goal.deliver(DeliveryTerms { count_deposits, cash_limit })
 
   // There's always a plan, whatever the agents and the van.
   claim terminates
@@ -127,7 +127,7 @@ pub fn plan(
 
   // Every other bundle is part of an award, and each award was the best one at the time.
   claim result.deliveries.map(delivery => delivery.bundles)
-    == held_after(result.minimums(), wanted, result.awards)
+    == net_after(result.minimums(), wanted, result.awards)
   claim are_all_best(result.awards, agents, van.bundle_value, wanted, result.minimums())
 
   // Beyond a minimum, nobody is sold cash that does them no good.
@@ -152,16 +152,11 @@ pub fn plan(
 
   bundle = van.bundle_value
   dealt = deal(agents.map(agent => due(agent, bundle)), van.bundles)
-  var held = copy dealt
-  goal: Goal = if count_deposits {
-    :deliver_for_all(cash_limit)
-  } else {
-    :deliver_for_withdrawals(cash_limit)
-  }
-
-  awards = award(agents, bundle, goal, van.bundles - dealt.sum(), edit held)
-  deliveries = List.filled_by(agents.size, i => delivery_for(agents[i], bundle, held[i], dealt[i]))
-  Plan { deliveries, kept_back: van.bundles - held.sum(), awards }
+  goal = Goal.deliver(DeliveryTerms { count_deposits, cash_limit })
+  var given = copy dealt
+  awards = choose_lots(agents, bundle, goal, van.bundles - dealt.sum(), edit given)
+  deliveries = List.filled_by(agents.size, i => delivery_for(agents[i], bundle, given[i], dealt[i]))
+  Plan { deliveries, kept_back: van.bundles - given.sum(), awards }
 }
 
 // Plans the deliveries with deposits counted, and then buys up to `collect` bundles of cash from
@@ -206,8 +201,8 @@ pub fn plan_trip(agents: [Agent], van: Van, collect: Size, cash_limit: Amount? =
 
   // Every bundle collected is part of a collection, and each was the best one at the time.
   spec delivered = result.plan.deliveries.map(delivery => delivery.bundles)
-  spec net = held_after(delivered, :collect, result.collections)
-  claim every i, pickup in result.pickups { net.get(i) == delivered[i] - pickup.bundles }
+  spec final_net = net_after(delivered, :collect, result.collections)
+  claim every i, pickup in result.pickups { final_net.get(i) == delivered[i] - pickup.bundles }
   claim are_all_best(result.collections, agents, van.bundle_value, :collect, delivered)
 
   // No collection that would help is left out while there's room for it.
@@ -219,9 +214,9 @@ pub fn plan_trip(agents: [Agent], van: Van, collect: Size, cash_limit: Amount? =
   bundle = van.bundle_value
   made = plan(agents, van, count_deposits: true, cash_limit: cash_limit)
   given = made.deliveries.map(delivery => delivery.bundles)
-  var held = copy given
-  collections = award(agents, bundle, :collect, collect, edit held)
-  pickups = List.filled_by(agents.size, i => pickup_for(agents[i], bundle, given[i], held[i]))
+  var net = copy given
+  collections = choose_lots(agents, bundle, :collect, collect, edit net)
+  pickups = List.filled_by(agents.size, i => pickup_for(agents[i], bundle, given[i], net[i]))
   Trip { plan: made, allowed: collect, pickups, collections }
 }
 
@@ -277,7 +272,7 @@ pub proof fn ample_limit_changes_nothing(
       and free.stays_within(limit, agents) {
     bundle = van.bundle_value
     start = free.minimums()
-    goal = delivering(count_deposits, limit)
+    goal = Goal.deliver(DeliveryTerms { count_deposits, cash_limit: limit })
     fitting_awards_stay_best(free.awards, agents, bundle, count_deposits, limit, start)
     complete_awards_agree(free.awards, limited.awards, agents, bundle, goal, start, van.bundles)
   }
@@ -318,13 +313,13 @@ fn delivery_for(agent: Agent, bundle: BundleValue, bundles: Int, for_minimum: In
   }
 }
 
-fn pickup_for(agent: Agent, bundle: BundleValue, given: Int, held: Int) -> Pickup {
-  require agent.can_trade(bundle, held) and (held == given or (given == 0 and held < 0))
+fn pickup_for(agent: Agent, bundle: BundleValue, given: Int, net: Int) -> Pickup {
+  require agent.can_trade(bundle, net) and (net == given or (given == 0 and net < 0))
 
-  after = agent.replay(bundle, held)
+  after = agent.replay(bundle, net)
   Pickup {
-    bundles: given - held,
-    cash: bundle * (given - held),
+    bundles: given - net,
+    cash: bundle * (given - net),
     refused_after: after.withdrawals,
     deposits_refused_after: after.deposits,
   }

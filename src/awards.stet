@@ -1,29 +1,30 @@
-// Giving out the bundles that are left after the minimums, and choosing those to collect.
+// Choosing the lots to deliver after the minimums, or to collect. `net` has the bundles that have
+// been delivered to each agent, less those that have been collected.
 import ./lots {
-  Goal, Lot, delivering, fits, gain, helps, is_smallest_helpful, nothing_helps, smallest_helpful,
+  DeliveryTerms, Goal, Lot, fits, gain, helps, is_smallest_helpful, nothing_helps, smallest_helpful,
 }
 import ./replay { Agent, Amount, BundleValue }
 
-// `agent` is a position in the list of agents.
+// A lot that was chosen for delivery or collection. `agent` is a position in the list of agents.
 pub data Award { agent: Size, lot: Lot }
 
-// Adds to the bundles that each agent has `held`, or collects from them, until `limit` have moved
-// or no more would help anyone. Returns the awards in the order that they were made.
-pub fn award(
+// Moves the best lot toward the goal, again and again, until `most_bundles` have moved or no more
+// would help anyone. Returns the lots in the order that they were chosen.
+pub fn choose_lots(
   agents: [Agent],
   bundle: BundleValue,
   goal: Goal,
-  limit: Size,
-  edit held: List<Int>,
+  most_bundles: Size,
+  edit net: List<Int>,
 ) -> List<Award> {
-  require held.size == agents.size
-  require every i in 0..agents.size { agents[i].can_trade(bundle, held[i]) }
-  claim held.size == agents.size and 0 <= moved(goal, (old held).sum(), held.sum()) <= limit
-  claim every i in 0..agents.size { agents[i].can_trade(bundle, held[i]) }
-  claim held == held_after(old held, goal, result)
-  claim are_all_best(result, agents, bundle, goal, old held)
+  require net.size == agents.size
+  require every i in 0..agents.size { agents[i].can_trade(bundle, net[i]) }
+  claim net.size == agents.size and 0 <= moved(goal, (old net).sum(), net.sum()) <= most_bundles
+  claim every i in 0..agents.size { agents[i].can_trade(bundle, net[i]) }
+  claim net == net_after(old net, goal, result)
+  claim are_all_best(result, agents, bundle, goal, old net)
   claim every i in 0..agents.size {
-    is_worth_trading(agents[i], bundle, goal, (old held)[i], held[i])
+    is_worth_trading(agents[i], bundle, goal, (old net)[i], net[i])
   }
 
   claim every i in 0..agents.size {
@@ -31,33 +32,33 @@ pub fn award(
       agents[i],
       bundle,
       goal,
-      held[i],
-      limit - moved(goal, (old held).sum(), held.sum()),
+      net[i],
+      most_bundles - moved(goal, (old net).sum(), net.sum()),
     )
   }
 
-  var left: Int = limit, awards = List<Award>()
+  var left: Int = most_bundles, chosen = List<Award>()
 
   // Replays are the slow part, so each agent's next lot is kept until they win it.
   var offers =
-    List.filled_by(agents.size, i => smallest_helpful(agents[i], bundle, goal, held[i], left))
+    List.filled_by(agents.size, i => smallest_helpful(agents[i], bundle, goal, net[i], left))
   loop {
-    invariant left >= 0 and moved(goal, (old held).sum(), held.sum()) + left == limit
-    invariant every i in 0..agents.size { agents[i].can_trade(bundle, held[i]) }
+    invariant left >= 0 and moved(goal, (old net).sum(), net.sum()) + left == most_bundles
+    invariant every i in 0..agents.size { agents[i].can_trade(bundle, net[i]) }
 
     invariant every i in 0..agents.size {
-      is_smallest_helpful(offers[i], agents[i], bundle, goal, held[i], left)
+      is_smallest_helpful(offers[i], agents[i], bundle, goal, net[i], left)
     }
 
     best = best_offer(offers, left) else break
     winner = best.agent
-    held[winner] += goal.signed(best.lot.bundles)
+    net[winner] += goal.signed(best.lot.bundles)
     left -= best.lot.bundles
-    offers[winner] = smallest_helpful(agents[winner], bundle, goal, held[winner], left)
-    awards.push(best)
+    offers[winner] = smallest_helpful(agents[winner], bundle, goal, net[winner], left)
+    chosen.push(best)
   }
 
-  awards
+  chosen
 }
 
 // Of the lots that still fit in what's `left`, picks the smallest, then the one with the greatest
@@ -120,18 +121,18 @@ pub spec fn is_best(
   agents: [Agent],
   bundle: BundleValue,
   goal: Goal,
-  held: [Int],
+  net: [Int],
 ) -> Bool {
   Award { agent: winner, lot } = award
-  held.size == agents.size
+  net.size == agents.size
     and winner < agents.size
     and lot.bundles >= 1
-    and helps(agents[winner], bundle, goal, held[winner], lot.bundles)
-    and lot.gain == gain(agents[winner], bundle, goal, held[winner], lot.bundles)
+    and helps(agents[winner], bundle, goal, net[winner], lot.bundles)
+    and lot.gain == gain(agents[winner], bundle, goal, net[winner], lot.bundles)
     and every rival in 0..agents.size {
-      nothing_helps(agents[rival], bundle, goal, held[rival], lot.bundles - 1)
-        and if helps(agents[rival], bundle, goal, held[rival], lot.bundles) {
-          rival_gain = gain(agents[rival], bundle, goal, held[rival], lot.bundles)
+      nothing_helps(agents[rival], bundle, goal, net[rival], lot.bundles - 1)
+        and if helps(agents[rival], bundle, goal, net[rival], lot.bundles) {
+          rival_gain = gain(agents[rival], bundle, goal, net[rival], lot.bundles)
           rival_gain < lot.gain or (rival_gain == lot.gain and rival >= winner)
         }
     }
@@ -148,12 +149,12 @@ pub spec fn are_all_best(
   last = awards.last() else return true
   earlier = awards[..awards.size - 1]
   are_all_best(earlier, agents, bundle, goal, start)
-    and is_best(last, agents, bundle, goal, held_after(start, goal, earlier))
+    and is_best(last, agents, bundle, goal, net_after(start, goal, earlier))
 }
 
-pub spec fn held_after(start: [Int], goal: Goal, awards: [Award]) -> [Int] {
+pub spec fn net_after(start: [Int], goal: Goal, awards: [Award]) -> [Int] {
   last = awards.last() else return start
-  before = held_after(start, goal, awards[..awards.size - 1])
+  before = net_after(start, goal, awards[..awards.size - 1])
   had = before.get(last.agent) else return before
   before.with_item_at(
     last.agent,
@@ -170,12 +171,12 @@ spec fn is_complete(
   start: [Int],
   loaded: Int,
 ) -> Bool {
-  held = held_after(start, goal, awards)
+  net = net_after(start, goal, awards)
   are_all_best(awards, agents, bundle, goal, start)
-    and held.size == agents.size
-    and held.sum() <= loaded
+    and net.size == agents.size
+    and net.sum() <= loaded
     and every i in 0..agents.size {
-      nothing_helps(agents[i], bundle, goal, held[i], loaded - held.sum())
+      nothing_helps(agents[i], bundle, goal, net[i], loaded - net.sum())
     }
 }
 
@@ -189,7 +190,7 @@ pub proof fn complete_awards_agree(
   start: [Int],
   loaded: Int,
 ) {
-  require goal is not :collect
+  require goal is :deliver(_)
   require is_complete(a, agents, bundle, goal, start, loaded)
   require is_complete(b, agents, bundle, goal, start, loaded)
   claim a == b
@@ -210,14 +211,14 @@ proof fn best_awards_begin_alike(
   goal: Goal,
   start: [Int],
 ) {
-  require goal is not :collect and short.size <= long.size
+  require goal is :deliver(_) and short.size <= long.size
   require are_all_best(short, agents, bundle, goal, start)
   require are_all_best(long, agents, bundle, goal, start)
   claim short == long[..short.size]
   claim if long.get(short.size) is some(next) {
-    held = held_after(start, goal, short)
-    is_best(next, agents, bundle, goal, held)
-      and held.sum() + next.lot.bundles <= held_after(start, goal, long).sum()
+    net = net_after(start, goal, short)
+    is_best(next, agents, bundle, goal, net)
+      and net.sum() + next.lot.bundles <= net_after(start, goal, long).sum()
   }
 
   if short.size < long.size {
@@ -234,32 +235,32 @@ proof fn best_awards_begin_alike(
   }
 }
 
-// A limit only takes rivals away, so awards that all fit under it are still the best.
+// A cash limit only takes rivals away, so awards that all fit under it are still the best.
 pub proof fn fitting_awards_stay_best(
   awards: [Award],
   agents: [Agent],
   bundle: BundleValue,
   count_deposits: Bool,
-  limit: Amount,
+  cash_limit: Amount,
   start: [Int],
 ) {
-  spec free = delivering(count_deposits, none)
-  spec limited = delivering(count_deposits, limit)
-  spec held = held_after(start, free, awards)
+  spec free = Goal.deliver(DeliveryTerms { count_deposits })
+  spec limited = Goal.deliver(DeliveryTerms { count_deposits, cash_limit })
+  spec net = net_after(start, free, awards)
 
-  require start.size == agents.size and held.size == agents.size
+  require start.size == agents.size and net.size == agents.size
   require are_all_best(awards, agents, bundle, free, start)
   require every i in 0..agents.size {
-    held[i] <= start[i] or fits(agents[i], bundle, limited, held[i])
+    net[i] <= start[i] or fits(agents[i], bundle, cash_limit, net[i])
   }
 
-  claim held_after(start, limited, awards) == held
-  claim every i in 0..agents.size { held[i] >= start[i] }
+  claim net_after(start, limited, awards) == net
+  claim every i in 0..agents.size { net[i] >= start[i] }
   claim are_all_best(awards, agents, bundle, limited, start)
 
   if awards.last() is some(last) {
     earlier = awards[..awards.size - 1]
-    fitting_awards_stay_best(earlier, agents, bundle, count_deposits, limit, start)
-    prove held[last.agent] > start[last.agent]
+    fitting_awards_stay_best(earlier, agents, bundle, count_deposits, cash_limit, start)
+    prove net[last.agent] > start[last.agent]
   }
 }

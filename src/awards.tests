@@ -2,8 +2,8 @@ import ./helpers { kiosk }
 
 // Awards bundles of 100 to agents who hold none, and lists each (agent, bundles, gain).
 fn awarded(agents: [Agent], loaded: Size) -> List<(Int, Int, Int)> {
-  var held = List.filled(agents.size, 0)
-  award(agents, 100, :deliver_for_withdrawals(none), loaded, edit held)
+  var net = List.filled(agents.size, 0)
+  choose_lots(agents, 100, :deliver(DeliveryTerms {}), loaded, edit net)
     .map(each => (Int(each.agent), each.lot.bundles, each.lot.gain))
 }
 
