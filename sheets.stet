@@ -8,6 +8,7 @@ import unicode
 import ./kiosk_cash { Agent, Day, Request }
 import ./src/days { by_day }
 import ./src/ledger { Entry, Ledger, CustomerVisit }
+import ./src/rows { RowReader, has_column }
 import ./src/written { WrittenAmount, WrittenDate, WrittenKind, WrittenTime }
 
 // The minimum's column is required even if it's empty, so that a misspelled heading can't quietly
@@ -70,8 +71,9 @@ pub fn read_agents(sheet: Str) -> List<Agent> fails NameError | csv.ParseError |
 pub fn read_agents_sheet(sheet: Str) -> AgentsSheet
     fails NameError | csv.ParseError | csv.RecordError {
   var agents = List<Agent>(), names = Set<Text>()
-  multiline_rows = each_row<AgentRow>(sheet, (row, reader) => {
-    line = reader.line
+  var reader = RowReader<AgentRow>.open(sheet)
+  while reader.next() is some(row) {
+    line = reader.line()
     name = row.agent
     if not names.add(unicode.name_key(name)) { fail NameError { line, name, problem: :repeated } }
     agents.push(Agent {
@@ -80,9 +82,9 @@ pub fn read_agents_sheet(sheet: Str) -> AgentsSheet
       balance: row.balance.value,
       minimum: row.minimum else 0,
     })
-  })
+  }
 
-  AgentsSheet { agents, multiline_rows }
+  AgentsSheet { agents, multiline_rows: reader.multiline_rows }
 }
 
 // Returns the agents with the sheet's requests as their past days, in place of any that they had.
@@ -106,8 +108,9 @@ pub fn read_requests_sheet(agents: [Agent], sheet: Str) -> RequestsSheet
   }
 
   var ledgers = List.filled(agents.size, Ledger.new()), repeats = 0
-  multiline_rows = each_row<RequestRow>(sheet, (row, reader) => {
-    line = reader.line
+  var reader = RowReader<RequestRow>.open(sheet, optional_columns: ["time"])
+  while reader.next() is some(row) {
+    line = reader.line()
     matches = positions.get(unicode.name_key(row.agent))
       else fail NameError { line, name: row.agent, problem: :unknown }
     [position] = matches else fail NameError { line, name: row.agent, problem: :ambiguous }
@@ -115,9 +118,9 @@ pub fn read_requests_sheet(agents: [Agent], sheet: Str) -> RequestsSheet
     visit = CustomerVisit { date: row.date.value, time: row.time.value, request }
 
     // The id isn't a field of the row, since decoding a column that's missing is slow.
-    id = unicode.trim_where(reader.get("id") else "", is_id_space)
+    id = unicode.trim_where(reader.cell("id") else "", is_id_space)
     if not ledgers[position].add(Entry { visit, id }, line) { repeats += 1 }
-  })
+  }
 
   var with_days = List<Agent>(), dates = Set<time.Date>()
   for position, agent in agents {
@@ -127,52 +130,18 @@ pub fn read_requests_sheet(agents: [Agent], sheet: Str) -> RequestsSheet
   }
 
   history = History { agents: with_days, repeats }
-  RequestsSheet { history, date_count: dates.size, multiline_rows }
+  RequestsSheet { history, date_count: dates.size, multiline_rows: reader.multiline_rows }
 }
 
 // Without a time column, `with_history` goes by the rows' order. That's wrong for a sheet whose
 // times are under another heading, so tell whoever supplied it.
-pub fn has_times(sheet: Str) -> Bool fails csv.ParseError { reader_of(sheet).names.has("time") }
+pub fn has_times(sheet: Str) -> Bool fails csv.ParseError { has_column(sheet, "time") }
 
 // Without an id column, `with_history` counts every row, repeated or not. That's wrong for
 // overlapping exports whose ids are under another heading, so tell of this too.
-pub fn has_ids(sheet: Str) -> Bool fails csv.ParseError { reader_of(sheet).names.has("id") }
+pub fn has_ids(sheet: Str) -> Bool fails csv.ParseError { has_column(sheet, "id") }
 
 // Unicode doesn't count its two zero-width spaces as white space.
 fn is_id_space(c: Char) -> Bool { c.is_space() or c is '\u{200b}' | '\u{feff}' }
 
 fn requests_of(day: [CustomerVisit]) -> Day { day.map(visit => visit.request) }
-
-// Passes each row, and the reader that is on it, to `handle`. Returns the first line of each row
-// that has a cell of several lines, since two ditto marks make one cell of the rows between them.
-fn each_row<Row: csv.Csv + Owned, E>(sheet: Str, handle: fn(Row, csv.Reader) fails E) -> List<Int> {
-  options = csv.RecordOptions { allow_missing: ["time"], trim_cells: true }
-  var reader = reader_of(sheet)
-
-  // Decoding would notice a missing column too, but not in a sheet that has no rows.
-  for column in csv.column_names<Row>() {
-    if not reader.names.has(column) and not options.allow_missing.has(column) {
-      fail csv.RecordError { column, line: reader.line, message: "is missing" }
-    }
-  }
-
-  // This reads the headings afresh, as `reader_of` trims a line break from either end of one.
-  var multiline_rows = List<Int>()
-  if is_multiline(csv.named_reader(sheet, ',').names) { multiline_rows.push(reader.line) }
-
-  while reader.next() {
-    if is_multiline(reader.row) { multiline_rows.push(reader.line) }
-    if reader.row.all(cell => cell.is_blank()) { continue }
-    handle(reader.decode<Row>(options), reader)
-  }
-
-  multiline_rows
-}
-
-fn is_multiline(row: [Text]) -> Bool { row.any(cell => cell.has('\n')) }
-
-fn reader_of(sheet: Str) -> csv.Reader {
-  var reader = csv.named_reader(sheet, ',')
-  reader.rename_columns(heading => unicode.name_key(heading))
-  reader
-}
