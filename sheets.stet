@@ -1,15 +1,19 @@
 // Reads a distributor's two CSV sheets: the agents, and their past requests.
+//
+// To plan, call `read_agents` and then `with_history`. To warn of a sheet that may mislead, as the
+// command does, call `read_agents_sheet` and `read_requests_sheet` instead, and ask `has_times` and
+// `has_ids`.
 
 pub module
 
 import csv
 import time
 import unicode
-import ./kiosk_cash { Agent, Day, Request }
-import ./src/days { by_day }
+import ./kiosk_cash { Agent, Request }
+import ./src/days { Past, count_dates, past_of }
 import ./src/ledger { Entry, Ledger, CustomerVisit }
 import ./src/rows { RowReader, has_column }
-import ./src/written { WrittenAmount, WrittenDate, WrittenKind, WrittenTime }
+import ./src/written { WrittenAmount, WrittenDate, WrittenKind, WrittenTime, trim_id }
 
 // The minimum's column is required even if it's empty, so that a misspelled heading can't quietly
 // cost the villages their cash.
@@ -67,7 +71,7 @@ pub fn read_agents(sheet: Str) -> List<Agent> fails NameError | csv.ParseError |
   read_agents_sheet(sheet).agents
 }
 
-// Does the same, and adds what's needed to judge whether the sheet is complete.
+// Returns the agents, and the rows whose cells of several lines may have swallowed others.
 pub fn read_agents_sheet(sheet: Str) -> AgentsSheet
     fails NameError | csv.ParseError | csv.RecordError {
   var agents = List<Agent>(), names = Set<Text>()
@@ -93,44 +97,31 @@ pub fn with_history(agents: [Agent], sheet: Str) -> List<Agent>
   read_history(agents, sheet).agents
 }
 
-// Does the same, and also says how many rows were repeats.
+// Returns the agents with their past days, and how many rows were left out as repeats.
 pub fn read_history(agents: [Agent], sheet: Str) -> History
     fails NameError | IdError | csv.ParseError | csv.RecordError {
   read_requests_sheet(agents, sheet).history
 }
 
-// Does the same, and adds what's needed to judge whether the sheet is complete.
+// Returns the history, and what shows whether it's complete: how many dates the sheet covers, and
+// the rows whose cells of several lines may have swallowed others.
 pub fn read_requests_sheet(agents: [Agent], sheet: Str) -> RequestsSheet
     fails NameError | IdError | csv.ParseError | csv.RecordError {
-  var positions = Map<Text, List<Int>>()
-  for position, agent in agents {
-    positions.get_or_insert(unicode.name_key(agent.name), []).push(position)
-  }
-
+  roster = Roster.new(agents)
   var ledgers = List.filled(agents.size, Ledger.new()), repeats = 0
   var reader = RowReader<RequestRow>.open(sheet, optional_columns: ["time"])
   while reader.next() is some(row) {
-    line = reader.line()
-    matches = positions.get(unicode.name_key(row.agent))
-      else fail NameError { line, name: row.agent, problem: :unknown }
-    [position] = matches else fail NameError { line, name: row.agent, problem: :ambiguous }
-    request = Request { kind: row.kind.value, amount: row.amount.value }
-    visit = CustomerVisit { date: row.date.value, time: row.time.value, request }
+    position = roster.position_of(row.agent, reader.line())
 
     // The id isn't a field of the row, since decoding a column that's missing is slow.
-    id = unicode.trim_where(reader.cell("id") else "", is_id_space)
-    if not ledgers[position].add(Entry { visit, id }, line) { repeats += 1 }
+    entry = Entry { visit: row.visit(), id: trim_id(reader.cell("id") else "") }
+    if not ledgers[position].add(entry, reader.line()) { repeats += 1 }
   }
 
-  var with_days = List<Agent>(), dates = Set<time.Date>()
-  for position, agent in agents {
-    days = by_day(ledgers[position].visits)
-    dates.extend(days.map(day => day[0].date))
-    with_days.push(Agent { ..agent, days: days.map(requests_of) })
-  }
-
-  history = History { agents: with_days, repeats }
-  RequestsSheet { history, date_count: dates.size, multiline_rows: reader.multiline_rows }
+  pasts = ledgers.map(ledger => past_of(ledger.visits))
+  date_count = count_dates(pasts)
+  history = History { agents: with_pasts(agents, pasts), repeats }
+  RequestsSheet { history, date_count, multiline_rows: reader.multiline_rows }
 }
 
 // Without a time column, `with_history` goes by the rows' order. That's wrong for a sheet whose
@@ -141,7 +132,35 @@ pub fn has_times(sheet: Str) -> Bool fails csv.ParseError { has_column(sheet, "t
 // overlapping exports whose ids are under another heading, so tell of this too.
 pub fn has_ids(sheet: Str) -> Bool fails csv.ParseError { has_column(sheet, "id") }
 
-// Unicode doesn't count its two zero-width spaces as white space.
-fn is_id_space(c: Char) -> Bool { c.is_space() or c is '\u{200b}' | '\u{feff}' }
+// The positions of the agents who go by each name. A caller's agents may share one.
+data Roster { positions: Map<Text, List<Int>> }
 
-fn requests_of(day: [CustomerVisit]) -> Day { day.map(visit => visit.request) }
+fn Roster.new(agents: [Agent]) -> Roster {
+  var positions = Map<Text, List<Int>>()
+  for position, agent in agents {
+    positions.get_or_insert(unicode.name_key(agent.name), []).push(position)
+  }
+
+  Roster { positions }
+}
+
+fn Roster.position_of(self, name: Str, line: Int) -> Int {
+  matches = @positions.get(unicode.name_key(name))
+    else fail NameError { line, name, problem: :unknown }
+  [position] = matches else fail NameError { line, name, problem: :ambiguous }
+  position
+}
+
+fn RequestRow.visit(self) -> CustomerVisit {
+  request = Request { kind: @kind.value, amount: @amount.value }
+  CustomerVisit { date: @date.value, time: @time.value, request }
+}
+
+fn with_pasts(agents: [Agent], take pasts: List<Past>) -> List<Agent> {
+  var with_days = List<Agent>()
+  for position, past in take pasts {
+    with_days.push(Agent { ..agents[position], days: past.days })
+  }
+
+  with_days
+}

@@ -1,7 +1,7 @@
 import random
 import ./src/drawn_sheets { agents_sheet, names, requests_sheet }
 import ./src/helpers { day }
-import ./src/replay { Money }
+import ./src/replay { Day, Money }
 
 const agents_header = "agent,cash,balance,minimum\n"
 const requests_header = "agent,date,time,kind,amount\n"

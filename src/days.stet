@@ -1,7 +1,27 @@
 // Sorting one agent's customers into the days that are replayed.
+import time
 import ./ledger { CustomerVisit }
+import ./replay { Day }
 
-pub fn by_day(visits: [CustomerVisit]) -> List<List<CustomerVisit>> {
+// An agent's past days, earliest first, and the date of each.
+pub data Past { days: List<Day>, dates: List<time.Date> }
+
+pub fn past_of(visits: [CustomerVisit]) -> Past {
+  days = by_day(visits)
+  Past {
+    days: days.map(day => day.map(visit => visit.request)),
+    dates: days.map(day => day[0].date),
+  }
+}
+
+// How many different dates the agents have between them.
+pub fn count_dates(pasts: [Past]) -> Size {
+  var dates = Set<time.Date>()
+  for past in pasts { dates.extend(past.dates) }
+  dates.size
+}
+
+fn by_day(visits: [CustomerVisit]) -> List<List<CustomerVisit>> {
   spec all = result.flat_map(day => day)
 
   // Each visit lands once. Those with the same time, or with no times, keep the sheet's order.

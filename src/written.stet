@@ -1,6 +1,7 @@
 // Values as people write them, in a sheet or on the command line.
 import csv
 import time
+import unicode
 import ./replay { Amount, Kind, Money }
 
 pub data WrittenAmount { value: Amount }
@@ -21,6 +22,11 @@ pub WrittenAmount is FromText {
     if text.has('e') or text.has('E') { return none }
     WrittenAmount { value: try Amount.of(try Money.read(text)) }
   }
+}
+
+// Unicode doesn't count its two zero-width spaces as white space.
+pub fn trim_id(text: Str) -> Str {
+  unicode.trim_where(text, c => c.is_space() or c is '\u{200b}' | '\u{feff}')
 }
 
 pub data WrittenKind { value: Kind }
