@@ -1,5 +1,4 @@
 // Values as people write them, in a sheet or on the command line.
-import csv
 import time
 import unicode
 import ./replay { Amount, Kind, Money }
@@ -67,26 +66,26 @@ pub WrittenDate is Shown {
 pub WrittenDate is FromText {
   misfit = "must be a date, such as 2026-01-02"
 
-  // A spreadsheet may put midnight after a date, and that hour too may have one digit.
+  // A date is written as 2027-01-04. Midnight or a time zone may follow it, but not both. Any other
+  // time is refused, since ignoring it could replay the day in the wrong order.
   fn read(text: Str) -> WrittenDate? {
-    // The usual spellings are tried first, as that's much faster.
-    plain = text.strip_suffix(" 00:00:00")
-      else text.strip_suffix("T00:00:00")
-      else text.strip_suffix(" 0:00:00")
-      else text
-    value =
-      time.Date.parse(plain) else csv_date(text) else csv_date(text.replace("0:00:00", "00:00:00"))
-    WrittenDate { value: try value }
+    date = text.first_bytes("2027-01-04".size)
+    suffix = text[date.size..]
+    if not (suffix.is_empty() or is_midnight(suffix) or is_time_zone(suffix)) { return none }
+    WrittenDate { value: try time.Date.parse(date) }
   }
 }
 
-data DateCell { date: time.Date }
+// A space or a T, and then 00:00:00 or 0:00:00, which may end in a point and any number of zeros.
+// Spreadsheets put this after a date.
+fn is_midnight(suffix: Str) -> Bool {
+  clock = suffix.strip_prefix(" ") else suffix.strip_prefix("T") else return false
+  (whole, fraction) = clock.cut('.')
+  whole is "00:00:00" | "0:00:00" and (fraction else "").bytes.all(digit => digit == '0')
+}
 
-DateCell is csv.Csv
-
-// Reads a date in any way that the CSV library does, such as 2027-01-04Z.
-fn csv_date(text: Str) -> time.Date? {
-  quoted = "\"" + text.replace("\"", "\"\"") + "\""
-  cells = csv.decode<DateCell>("date\n{quoted}", ',') catch _ { return none }
-  cells.first()?.date
+// Z, or an offset from -23:59 to +23:59. The date is taken as it's written, whatever the zone.
+fn is_time_zone(suffix: Str) -> Bool {
+  offset = suffix.strip_prefix("+") else suffix.strip_prefix("-") else return suffix == "Z"
+  offset.size == "03:00".size and time.TimeOfDay.parse(offset) is not none
 }

@@ -1,3 +1,5 @@
+import csv
+
 fn hundredths(text: Str) -> Int? { WrittenAmount.read(text)?.value.units }
 
 test hundredths {
@@ -46,6 +48,9 @@ test date_of {
   "2027-01-10 00:00:00"    => "2027-01-10"
   "2027-01-10 0:00:00"     => "2027-01-10"
   "2027-01-10T0:00:00.000" => "2027-01-10"
+  "2027-01-10Z"            => "2027-01-10"
+  "2027-01-10-23:59"       => "2027-01-10"
+  "2027-01-10T00:00:00Z"   => none
   "2027-01-10 10:00:00"    => none
   "2027-01-10 9:30:00"     => none
   "2027-01-10:00:00"       => none
@@ -60,7 +65,7 @@ test "with a two-digit hour, a date is read just as the CSV library reads one" {
       for clock in ["", "00", "00:00", "00:00:00", "00:00:01", "24:00:00"] {
         for end in [
           "", ".", ".0", ".000", ".001", ".0001", ".000000000", ".0000000000", ".0000000001", ",0",
-          "Z", "+00:00",
+          "Z", "z", "+00:00", "-23:59", "+24:00", "+03:60", "+3:00", "+03", "+0300", "+03:00:00",
         ] {
           text = date + mark + clock + end
           rows = csv.decode<DateRow>("date\n\"{text}\"", ',') catch _ { List<DateRow>() }
