@@ -76,12 +76,15 @@ pub WrittenDate is FromText {
   }
 }
 
-// A space or a T, and then 00:00:00 or 0:00:00, which may end in a point and any number of zeros.
-// Spreadsheets put this after a date.
+// Spreadsheets put this after a date. Its seconds may end in a point and any number of zeros.
 fn is_midnight(suffix: Str) -> Bool {
-  clock = suffix.strip_prefix(" ") else suffix.strip_prefix("T") else return false
-  (whole, fraction) = clock.cut('.')
-  whole is "00:00:00" | "0:00:00" and (fraction else "").bytes.all(digit => digit == '0')
+  fraction = suffix.strip_prefix(" 00:00:00")
+    else suffix.strip_prefix("T00:00:00")
+    else suffix.strip_prefix(" 0:00:00")
+    else suffix.strip_prefix("T0:00:00")
+    else return false
+  digits = fraction.strip_prefix(".") else return fraction.is_empty()
+  digits.bytes.all(digit => digit == '0')
 }
 
 // Z, or an offset from -23:59 to +23:59. The date is taken as it's written, whatever the zone.
